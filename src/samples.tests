@@ -1,5 +1,7 @@
 // Helpers that several modules' tests share.
+import half { F16 }
 import ./callsign { Call }
+import ./spot { Spot }
 
 pub fn call(text: Str) -> Call { Call.parse(text) else panic("a test's callsign is valid") }
 
@@ -27,4 +29,8 @@ pub fn short_calls() -> List<Text> {
   }
 
   texts
+}
+
+pub fn spot_of(text: Str, hertz: u64, time: u32) -> Spot {
+  Spot { call: call(text), hertz, time, signal: F16.from_f32(20), offset: F16.from_f32(0) }
 }
