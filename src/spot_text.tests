@@ -1,0 +1,46 @@
+import ./samples { call }
+
+test "a line, worked by hand" {
+  spot = parse("  2026-11-28T15:03:10+01:00\t14025100  k1abc 21.50 -0.3 ")
+  expect spot.time == 1_795_874_590 and spot.hertz == 14_025_100 and spot.call == call("K1ABC")
+  expect spot.signal.bits() == 0x4d60 and spot.offset.bits() == 0xb4cd
+  expect line(spot) == "2026-11-28T14:03:10Z 14025100 K1ABC 21.5 -0.3"
+}
+
+test "the ends of each range read back" {
+  text = each(
+    "1970-01-01T00:00:00Z 0 A -65504 -0",
+    "2106-02-07T06:28:15Z 18446744073709551615 VP2E/W1ABCDE/QRP 65504 0.00000006",
+  )
+  expect line(parse(text)) == text
+}
+
+test "a failure says which field is wrong" {
+  expect parse("2026-11-28T14:03:10Z 7000000 K1ABC 20{each("", " 0 0")}") fails :bad_shape
+  expect parse("2026-11-28T14:03:10Z 7025.1 K1ABC 20 0") fails :bad_frequency
+  expect parse("2026-11-28T14:03:10Z 7000000 K1ABC? 20 0") fails :bad_call
+}
+
+test "a time that a record can't hold is refused" {
+  when = each("14:03", "1969-12-31T23:59:59Z", "2106-02-07T06:28:16Z", "2026-11-28T14:03:10.5Z")
+  expect parse("{when} 7000000 K1ABC 20 0") fails :bad_time
+}
+
+test "a number that an F16 can't hold is refused" {
+  number = each("65505", "-1e9", "inf", "NaN", "loud")
+  expect parse("2026-11-28T14:03:10Z 7000000 K1ABC {number} 0") fails :bad_signal
+  expect parse("2026-11-28T14:03:10Z 7000000 K1ABC 20 {number}") fails :bad_offset
+}
+
+test "every finite F16 reads back from its text" {
+  for magnitude in 0..0x7c00 {
+    for value in [F16.from_bits(u16(magnitude)), F16.from_bits(u16(magnitude + 0x8000))] {
+      expect parse_half(half_text(value)) == value
+    }
+  }
+}
+
+test "an infinity or a NaN is shown as one" {
+  expect half_text(F16.from_bits(0xfc00)) == "-Infinity"
+  expect half_text(F16.from_bits(0x7e01)) == "NaN"
+}
