@@ -1,0 +1,108 @@
+// Counts the spots that are near each of some others, in both frequency and time.
+must not panic
+
+import ./spot { Spot }
+
+// How far a spot may be from a window's centre, on either side. The edges are inside.
+pub data Window { hertz: u64, seconds: Size }
+
+pub fn Window.holds(self, centre: Spot, spot: Spot) -> Bool {
+  claim result
+    == (centre.hertz - @hertz <= spot.hertz <= centre.hertz + @hertz
+      and centre.time - @seconds <= spot.time <= centre.time + @seconds)
+
+  distance(centre.hertz, spot.hertz) <= @hertz and distance(centre.time, spot.time) <= u64(@seconds)
+}
+
+fn distance(a: u64, b: u64) -> u64 { max(a, b) - min(a, b) }
+
+// Spots in order of time. Their frequencies have a list of their own, which vector code can scan.
+pub type Track { pub readonly spots: List<Spot>, frequencies: List<u64> }
+  claim @spots.sorted((a, b) => a.time < b.time)
+  claim @frequencies == @spots.map(spot => spot.hertz)
+
+pub fn Track.new(take spots: List<Spot>) -> Track {
+  claim is_permutation(result.spots, old spots)
+
+  spots.sort_by_int(spot => spot.time)
+  frequencies = spots.map(spot => spot.hertz)
+  Track { spots, frequencies }
+}
+
+// Counts each centre's neighbours one by one. This says what `counts_around` has to return.
+pub fn plain_counts_around(track: Track, centres: Track, window: Window) -> List<Size> {
+  var counts = List<Size>()
+  for centre in centres.spots {
+    counts.push(track.spots.count(spot => window.holds(centre, spot)))
+  }
+
+  counts
+}
+
+// For each of the centres, counts the track's spots that are in the window around it.
+pub fn counts_around(track: Track, centres: Track, window: Window) -> List<Size> {
+  claim same as plain_counts_around
+
+  // The spots from first up to end are those in the time window. Both only move forward.
+  var counts = List<Size>(), first: Size = 0, end: Size = 0
+  for at, centre in centres.spots {
+    invariant counts == plain_counts_around.after(at).counts
+    invariant first <= track.spots.size and end <= track.spots.size
+    invariant at > 0 or first == end == 0
+    invariant if at > 0 {
+      track.splits_at(first, centres.spots[at - 1].time - window.seconds)
+    }
+
+    invariant if at > 0 {
+      track.splits_at(end, centres.spots[at - 1].time + window.seconds + 1)
+    }
+
+    first = track.slide(first, Int(centre.time) - window.seconds)
+    end = track.slide(end, Int(centre.time) + window.seconds + 1)
+    counts.push(track.count_in_band(first, end, centre, window))
+  }
+
+  counts
+}
+
+// Whether the spots before this position are just those from before this time.
+spec fn Track.splits_at(self, position: Int, time: Int) -> Bool {
+  0 <= position <= @spots.size
+    and every at, spot in @spots { (at < position) == (spot.time < time) }
+}
+
+// Moves an edge of the window forward, to the first spot at this time or later. The steps double,
+// so that a rare call's few spots don't each pay for a walk through a busy call's track.
+fn Track.slide(self, from: Size, time: Int) -> Size {
+  proved require from <= @spots.size and every at in 0..from { @spots[at].time < time }
+  claim @splits_at(result, time)
+  claim terminates
+
+  var edge = from, step: Size = 1
+  while step <= @spots.size - edge and @spots[edge + step - 1].time < time {
+    edge += step
+    step *= 2
+  }
+
+  edge + @spots[edge..min(edge + step, @spots.size)].partition_point(spot => spot.time < time)
+}
+
+// Of the spots in the time window, counts those that are in the frequency window too.
+fn Track.count_in_band(self, first: Size, end: Size, centre: Spot, window: Window) -> Size {
+  proved require @splits_at(first, centre.time - window.seconds)
+  proved require @splits_at(end, centre.time + window.seconds + 1)
+  claim result == @spots.count(spot => window.holds(centre, spot))
+
+  // The band stops at the lowest and highest frequencies that a spot can have.
+  low = centre.hertz.saturating_sub(window.hertz)
+  high = centre.hertz.saturating_add(window.hertz)
+  count_between(@frequencies[first..end], low, high)
+}
+
+simd fn count_between(values: [u64], low: u64, high: u64) -> Size {
+  claim result == values.count(value => low <= value <= high)
+
+  var count: Size = 0
+  for value in values { count += Int((low <= value) & (value <= high)) }
+  count
+}
