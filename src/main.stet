@@ -2,22 +2,37 @@
 import cli
 import io
 import system
+import ./busts { Ratio, find_busts }
+import ./report { bust_table }
 import ./spot { Spot }
 import ./spot_file
 import ./spot_text
+import ./window { Window }
 
 // Finds callsigns that were probably misheard, in a file of receiver spots.
 data Options { command: Command }
 
 type Command =
+  | find(file: cli.FileOrDash, Find)   // print the suspected busts in a spot file
   | pack(lines: cli.FileOrDash, Pack)  // make a spot file from lines of text
   | list(file: cli.FileOrDash)         // print a spot file as lines of text
+
+data Find {
+  hertz: u64 = 500,      // how far to look above and below a spot's frequency
+  time: Duration = 10m,  // how far to look before and after it, such as 90s or 2h
+  ratio: Ratio = 5,      // how many times as often the other call has to be heard
+}
 
 data Pack {
   out: cli.File,  // the spot file to write
 }
 
 Options is cli.Cli { command as "COMMAND" }
+
+Find is cli.Cli {
+  hertz as "-f --hertz", time as "-t --time", ratio as "-r --ratio"
+}
+
 Pack is cli.Cli { out as "-o --out" }
 
 type Refusal = bad_line(Int, spot_text.Problem) | out_is_input
@@ -41,6 +56,17 @@ fn read_spots(file: cli.FileOrDash) -> List<Spot> {
   spot_file.decode(io.reader_or_stdin(file.path()).read_all())
 }
 
+fn find(file: cli.FileOrDash, options: Find) {
+  spots = read_spots(file)
+
+  // Spots are a whole number of seconds apart, so dropping a fraction changes nothing.
+  window = Window { hertz: options.hertz, seconds: options.time.seconds() }
+  busts = find_busts(spots, window, options.ratio)
+  io.with_stdout(add => add(bust_table(busts)))
+  found = busts.size.with_noun("suspected bust", "suspected busts")
+  io.print_error("{found} in {spots.size.with_noun("spot", "spots")}")
+}
+
 fn list(file: cli.FileOrDash) {
   spots = read_spots(file)
   io.with_stdout(add => for spot in spots { add("{spot_text.line(spot)}\n") })
@@ -48,12 +74,13 @@ fn list(file: cli.FileOrDash) {
 
 fn run(command: Command) {
   match command {
+    :find(file, options) => find(file, options)
     :pack(lines, options) => pack(lines, options.out)
     :list(file) => list(file)
   }
 }
 
-fn report(exit_code: u8, message: Str) -> u8 {
+fn complain(exit_code: u8, message: Str) -> u8 {
   io.report(exit_code, "bustfinder: {system.unquoted_line(message)}")
 }
 
@@ -61,10 +88,10 @@ fn main() -> u8 {
   options = cli.read<Options>("bustfinder") catch e { return cli.report(e) }
   run(options.command) catch failure {
     return match failure {
-      spot_file.Damaged(damage) => report(1, "can't use this file: {damage}")
-      Refusal(:bad_line(number, problem)) => report(1, "line {number}: {problem.message}")
-      Refusal(:out_is_input) => report(2, "--out would overwrite the input")
-      io.Error(e) => report(2, "{e}")
+      spot_file.Damaged(damage) => complain(1, "can't use this file: {damage}")
+      Refusal(:bad_line(number, problem)) => complain(1, "line {number}: {problem.message}")
+      Refusal(:out_is_input) => complain(2, "--out would overwrite the input")
+      io.Error(e) => complain(2, "{e}")
     }
   }
 

@@ -65,3 +65,56 @@ test "a file that's missing, damaged or of another kind is refused" with scenari
     )
   })
 }
+
+const contest: [u8] = embed "../samples/contest.txt"
+
+fn with_contest(scene: fn()) {
+  with_tool(() => {
+    write_file("contest.txt", contest)
+    expect run_command("pack contest.txt -o contest.spots") == CommandResult {}
+    scene()
+  })
+}
+
+fn flagged_calls(options: Str) -> List<Text> {
+  run = run_command("find contest.spots {options}")
+  expect run.exit_code == 0
+  run.stdout.lines()[1..].map(row => Text(row.words().list()[3]))
+}
+
+test "find prints each bust with the likely call and both counts" with scenarios {
+  stdout = """
+    TIME                     HERTZ  SIGNAL  CALL    HEARD  LIKELY  HEARD
+    2026-11-28T14:00:05Z  14025200       4  K1ABD       1  K1ABC       6
+    2026-11-28T14:01:44Z  14025100     6.5  EK1ABC      1  K1ABC       6
+
+    """
+  with_contest(() => {
+    expect run_command("find contest.spots")
+      == CommandResult { stdout, stderr: "2 suspected busts in 12 spots\n" }
+  })
+}
+
+test "find prints only a summary if there are no busts" with scenarios {
+  with_tool(() => {
+    expect run_command("find log.spots")
+      == CommandResult { stderr: "0 suspected busts in 2 spots\n" }
+  })
+}
+
+test "each of find's options changes what's flagged" with scenarios {
+  with_contest(() => {
+    expect flagged_calls("--hertz 199") == ["EK1ABC"]
+    expect flagged_calls("--time 95s") == ["K1ABD"]
+    expect flagged_calls("--ratio 1.5") == ["K1ABD", "EK1ABC", "DL5XZ"]
+    expect flagged_calls("-f 18446744073709551615 -t 1000000h -r 3") == ["K1ABD", "EK1ABC", "K1ABD"]
+  })
+}
+
+test "a window below zero or a ratio of 1 or less is refused" with scenarios {
+  option = each("--hertz=-1", "--time=-1s", "--ratio=1", "--ratio=0.5", "--ratio=2.125")
+  with_tool(() => {
+    run = run_command("find log.spots {option}")
+    expect run.exit_code == 2 and run.stdout == "" and run.stderr.contains(option.cut('=').0)
+  })
+}
