@@ -50,12 +50,8 @@ fn outnumbers(count: Size, other_count: Size, ratio: Ratio) -> Bool {
 }
 
 fn stations_in(spots: [Spot]) -> List<Station> {
-  var stations = List<Station>()
-  for call, group in spots.group_by(spot => spot.call) {
-    stations.push(Station { call, track: Track(group) })
-  }
-
-  stations
+  groups = spots.group_by(spot => spot.call).entry_list()
+  parallel.map(groups, group => Station { call: group.key, track: Track(group.value) })
 }
 
 fn busts_of(

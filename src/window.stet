@@ -1,6 +1,7 @@
 // Counts the spots that are near each of some others, in both frequency and time.
 must not panic
 
+import ./frequencies { Frequencies }
 import ./spot { Spot }
 
 // How far a spot may be from a window's centre, on either side. The edges are inside.
@@ -16,16 +17,16 @@ pub fn Window.holds(self, centre: Spot, spot: Spot) -> Bool {
 
 fn distance(a: u64, b: u64) -> u64 { max(a, b) - min(a, b) }
 
-// Spots in order of time. Their frequencies have a list of their own, which vector code can scan.
-pub type Track { pub readonly spots: List<Spot>, frequencies: List<u64> }
+// Spots in order of time.
+pub type Track { pub readonly spots: List<Spot>, frequencies: Frequencies }
   claim @spots.sorted((a, b) => a.time < b.time)
-  claim @frequencies == @spots.map(spot => spot.hertz)
+  claim @frequencies.values == @spots.map(spot => spot.hertz)
 
 pub fn Track.new(take spots: List<Spot>) -> Track {
   claim is_permutation(result.spots, old spots)
 
   spots.sort_by_int(spot => spot.time)
-  frequencies = spots.map(spot => spot.hertz)
+  frequencies = Frequencies(spots.map(spot => spot.hertz))
   Track { spots, frequencies }
 }
 
@@ -96,13 +97,5 @@ fn Track.count_in_band(self, first: Size, end: Size, centre: Spot, window: Windo
   // The band stops at the lowest and highest frequencies that a spot can have.
   low = centre.hertz.saturating_sub(window.hertz)
   high = centre.hertz.saturating_add(window.hertz)
-  count_between(@frequencies[first..end], low, high)
-}
-
-simd fn count_between(values: [u64], low: u64, high: u64) -> Size {
-  claim result == values.count(value => low <= value <= high)
-
-  var count: Size = 0
-  for value in values { count += Int((low <= value) & (value <= high)) }
-  count
+  @frequencies.count(first, end, low, high)
 }
