@@ -43,6 +43,7 @@ pub fn plain_counts_around(track: Track, centres: Track, window: Window) -> List
 // For each of the centres, counts the track's spots that are in the window around it.
 pub fn counts_around(track: Track, centres: Track, window: Window) -> List<Size> {
   claim same as plain_counts_around
+  claim result == centres.spots.map(centre => track.spots.count(spot => window.holds(centre, spot)))
 
   // The spots from first up to end are those in the time window. Both only move forward.
   var counts = List<Size>(), first: Size = 0, end: Size = 0
