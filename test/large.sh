@@ -1,0 +1,37 @@
+#!/bin/sh
+# Runs the built program, $PROGRAM, on files of a million spots whose busts are known.
+set -eu
+
+# Expects the call, the likely call and their counts to be those in the file `expected`.
+expect_busts() {
+  "$PROGRAM" find "$@" > table
+  awk 'NR > 1 { print $4, $5, $6, $7 }' table | sort > found
+  sort expected | diff - found
+}
+
+# A contest of 20,000 stations, with the latest first. Each is heard 49 times in eight minutes, and
+# once more with an E on the end. Stations with similar calls are at least a kilohertz apart.
+awk 'BEGIN {
+  for (station = 19999; station >= 0; station--) {
+    for (i = 0; i < 50; i++) {
+      printf "2026-11-28T%02d:%02d:%02dZ %d K%dA%s %d -0.5\n", int(station / 1000), int(i / 6),
+        i % 6 * 10, 14000000 + station % 1000 * 1000 + i, station, (i == 25 ? "E" : ""), i
+    }
+    printf "K%dAE 1 K%dA 49\n", station, station > "expected"
+  }
+}' > contest.txt
+"$PROGRAM" pack contest.txt -o contest.spots
+"$PROGRAM" list contest.spots | cmp - contest.txt
+expect_busts contest.spots
+
+# Every spot in one time window, which would take minutes if each spot scanned it. There are two
+# frequencies, and one spot in a thousand on each is misheard.
+awk 'BEGIN {
+  for (i = 0; i < 1000000; i++) {
+    is_bust = i % 2000 < 2
+    printf "2026-11-28T14:00:%02dZ %d %s 20 0\n", i % 60, 7000000 + i % 2 * 501,
+      (is_bust ? "K1ABD" : "K1ABC")
+    if (is_bust) print "K1ABD 500 K1ABC 499500" > "expected"
+  }
+}' | "$PROGRAM" pack - -o crowd.spots
+expect_busts crowd.spots
