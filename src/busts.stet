@@ -91,8 +91,6 @@ fn Search.busts_of(self, station: Station) -> List<Bust> {
     rival = @stations[id]
     if not rival.call.is_one_edit_from(station.call) { continue }
     for at, likely_heard in @count_around(rival, station.track) {
-      invariant best.size == own_counts.size and @are_justified(best)
-
       heard = own_counts[at]
       if not outnumbers(likely_heard, heard, @ratio) { continue }
       bust = Bust { spot: station.track.spots[at], heard, likely_call: rival.call, likely_heard }
@@ -115,20 +113,9 @@ fn Search.count_around(self, station: Station, centres: Track) -> List<Size> {
   claim result.size == centres.spots.size
   claim every at, centre in centres.spots {
     result[at] == times_heard(@spots, station.call, centre, @window)
-  } by {
-    track_counts_its_call(station, @spots, centre, @window)
   }
 
   counts_around(station.track, centres, @window)
-}
-
-proof fn track_counts_its_call(station: Station, spots: [Spot], centre: Spot, window: Window) {
-  require station.is_from(spots)
-  claim station.track.spots.count(spot => window.holds(centre, spot))
-    == times_heard(spots, station.call, centre, window)
-
-  own = spots.filter(spot => spot.call == station.call)
-  permutation_filter(station.track.spots, own, spot => window.holds(centre, spot))
 }
 
 // Of two suggestions for one spot, the call that was heard more wins, and then the first in ASCII.

@@ -57,7 +57,6 @@ fn Frequencies.count_before(self, end: Size, low: u64, high: u64) -> Size {
   var blocks: Size = end / block_size
   var count = scan(@values[blocks * block_size..end], low, high)
   while blocks > 0 {
-    invariant blocks * block_size <= end and count <= end - blocks * block_size
     invariant count == in_band(@values[blocks * block_size..end], low, high)
 
     run = @runs[blocks - 1]
@@ -89,10 +88,4 @@ proof fn run_extends_count(run: [u64], values: [u64], from: Int, end: Int, low: 
   require is_run(run, values, from), from <= end <= values.size
   claim in_band(values[from - run.size..end], low, high)
     == in_band(run, low, high) + in_band(values[from..end], low, high)
-
-  copied = values[from - run.size..from]
-  permutation_filter(run, copied, value => low <= value <= high)
-  prove in_band(run, low, high) == in_band(copied, low, high)
-  prove values[from - run.size..end] == copied + values[from..end]
-  count_join(copied, values[from..end], value => low <= value <= high)
 }

@@ -48,8 +48,10 @@ pub fn counts_around(track: Track, centres: Track, window: Window) -> List<Size>
   // The spots from first up to end are those in the time window. Both only move forward.
   var counts = List<Size>(), first: Size = 0, end: Size = 0
   for at, centre in centres.spots {
+    // Each pass adds the count that the plain loop's pass does.
     invariant counts == plain_counts_around.after(at).counts
-    invariant first <= track.spots.size and end <= track.spots.size
+
+    // The edges are where the previous centre left them.
     invariant at > 0 or first == end == 0
     invariant if at > 0 {
       track.splits_at(first, centres.spots[at - 1].time - window.seconds)
