@@ -33,7 +33,12 @@ pub fn Call.parse(text: [u8]) -> Call? {
   Call.from_padded(padded)
 }
 
-pub fn Call.characters(self) -> [u8] { @padded[..@padded.find_or_end(0)] }
+pub fn Call.characters(self) -> [u8] {
+  claim result == @padded[..result.size] and not result.has(0)
+  claim every at in result.size..max_size { @padded[at] == 0 }
+
+  @padded[..@padded.find_or_end(0)]
+}
 
 // Whether changing, adding or dropping one character turns `a` into `b`.
 pub spec fn one_edit_apart(a: [u8], b: [u8]) -> Bool {
