@@ -11,3 +11,12 @@
 4. Reading a spot record and writing it back gives the same bytes.
 5. Every spot that has such a call nearby is reported, once.
 6. A file that's cut short is refused, and never read as a shorter log.
+
+## Other rules
+- A window's edges are inside it, and a spot counts as one hearing of its own call.
+- Identical records each count, since several receivers may report one call in the same second.
+- If several calls qualify, the one that was heard most is suggested, and a tie goes to the first in ASCII order. A suggested call may itself be flagged in favour of a third.
+- Busts are listed by time, then frequency, then call. With none, standard output is empty. The summary always goes to standard error.
+- `pack` takes calls in either case and stores capitals. It takes RFC 3339 times in whole seconds, from 1970 to early 2106.
+- `pack` rounds a signal strength or an offset to the nearest 16-bit float, and refuses one beyond ±65504, an infinity or a NaN. Another program's file may hold those last two, and `find` and `list` accept it.
+- One bad line or record refuses the whole input. `pack` then leaves its output as it was, and it never overwrites an input that's named on the command line.
