@@ -111,6 +111,49 @@ test "each of find's options changes what's flagged" with scenarios {
   })
 }
 
+// Returns the summary of `find` for a log with some spots of K1ABD, at 7 MHz and 14:00:00.
+fn summary(own_count: Size, rival_count: Size, rival_place: Str, options: Str = "") -> Text {
+  log = "2026-11-28T14:00:00Z 7000000 K1ABD 4 0\n".repeat(own_count)
+    + "2026-11-28T{rival_place} K1ABC 20 0\n".repeat(rival_count)
+  expect run_command("pack - -o rivals.spots", input: log) == CommandResult {}
+  run = run_command("find rivals.spots {options}")
+  expect run.exit_code == 0
+  run.stderr
+}
+
+test "the default window reaches 500 Hz and 10 minutes each way, and no further" with scenarios {
+  with_tool(() => {
+    for corner in ["13:50:00Z 6999500", "14:10:00Z 7000500"] {
+      expect summary(1, 5, corner) == "1 suspected bust in 6 spots\n"
+    }
+
+    for hertz in [6_999_499, 7_000_501] {
+      expect summary(1, 5, "14:00:00Z {hertz}") == "0 suspected busts in 6 spots\n"
+    }
+
+    for time in ["13:49:59Z", "14:10:01Z"] {
+      expect summary(1, 5, "{time} 7000000") == "0 suspected busts in 6 spots\n"
+    }
+  })
+}
+
+test "the default ratio is 5, to the hundredth" with scenarios {
+  with_tool(() => {
+    expect summary(100, 500, "14:00:00Z 7000000") == "100 suspected busts in 600 spots\n"
+    expect summary(100, 499, "14:00:00Z 7000000") == "0 suspected busts in 599 spots\n"
+  })
+}
+
+test "a window is as wide as its options say, even at zero or part of a second" with scenarios {
+  with_tool(() => {
+    (flagged, spared) = ("1 suspected bust in 6 spots\n", "0 suspected busts in 6 spots\n")
+    expect summary(1, 5, "14:00:00Z 7000000", "--hertz 0 --time 0s") == flagged
+    expect summary(1, 5, "14:00:00Z 7000001", "--hertz 0") == spared
+    expect summary(1, 5, "14:00:02Z 7000000", "--time 2s") == flagged
+    expect summary(1, 5, "14:00:02Z 7000000", "--time 1999ms") == spared
+  })
+}
+
 test "a window below zero or a ratio of 1 or less is refused" with scenarios {
   option = each("--hertz=-1", "--time=-1s", "--ratio=1", "--ratio=0.5", "--ratio=2.125")
   with_tool(() => {
