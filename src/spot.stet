@@ -31,6 +31,11 @@ pub fn Spot.from_record(record: [u8]) -> Spot? {
 }
 
 pub fn Spot.record(self) -> [u8; record_size] {
+  // The fields are where README.md says, which a round trip alone wouldn't show.
+  claim result[..16] == @call.padded[..]
+  claim result.load_le64(16) == @hertz and result.load_le32(24) == @time
+  claim result.load_le16(28) == @signal.bits() and result.load_le16(30) == @offset.bits()
+
   var record = [u8(0); record_size]
   record[..callsign.max_size].copy_from(@call.padded)
   record.store_le64(16, @hertz)

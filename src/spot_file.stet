@@ -23,11 +23,19 @@ Damaged is Shown {
   }
 }
 
+// The format, as README.md gives it. The numbers are written out, so that it shares nothing with
+// the reader and the writer but a spot's record.
+pub spec fn is_file_of(file: [u8], spots: [Spot]) -> Bool {
+  file.size == 16 + 32 * spots.size
+    and file[..8] == "SKIMSPT1".bytes
+    and file.load_le64(8) == spots.size
+    and every index, spot in spots { file[16 + 32 * index..48 + 32 * index] == spot.record()[..] }
+}
+
 pub fn decode(file: [u8]) -> List<Spot> fails Damaged {
-  claim if succeeds { result.size == file.load_le64(8) }
-  claim if succeeds { file.size == header_size + result.size * record_size }
-  claim if succeeds {
-    every index, spot in result { spot.record()[..] == record_at(file, index) }
+  claim if succeeds { is_file_of(file, result) }
+  claim every spots: List<Spot> {
+    if is_file_of(file, spots) { succeeds and result == spots }
   }
 
   if file.size < header_size or not file.starts_with(magic) { fail :no_header }
@@ -55,8 +63,36 @@ fn record_at(file: [u8], index: Size) -> [u8] {
 }
 
 pub fn encode(spots: [Spot]) -> List<u8> {
+  claim is_file_of(result, spots)
+
   var file = copy magic.bytes
   file.put_le64(u64(spots.size))
   for spot in spots { file.extend(spot.record()) }
   file
+}
+
+pub proof fn every_file_reads_back(spots: List<Spot>) { claim decode(encode(spots)) == spots }
+
+pub proof fn every_file_writes_back(file: [u8]) {
+  claim if decode(file) returns spots { encode(spots) == file } by {
+    one_file_for_spots(encode(decode(file)), file, decode(file))
+  }
+}
+
+// A log never loses its last spots unnoticed, wherever it's cut.
+pub proof fn a_short_file_is_refused(file: [u8], size: Size) {
+  require size < file.size
+  claim if decode(file) succeeds { decode(file[..size]) fails }
+}
+
+proof fn one_file_for_spots(a: [u8], b: [u8], spots: [Spot]) {
+  require is_file_of(a, spots), is_file_of(b, spots)
+  claim a == b
+
+  prove a[8..16] == b[8..16]
+  prove every at in 16..a.size { a[at] == b[at] } by {
+    spec index = (at - 16) / 32
+    prove a[at] == spots[index].record()[(at - 16) % 32]
+    prove b[at] == spots[index].record()[(at - 16) % 32]
+  }
 }

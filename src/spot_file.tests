@@ -1,4 +1,5 @@
-import ./samples { spot_of }
+import half { F16 }
+import ./samples { call, spot_of }
 
 fn two_spots() -> List<u8> {
   encode([spot_of("K1ABC", 7_005_000, 9), spot_of("G4X", 3_510_000, 2)])
@@ -9,8 +10,18 @@ test "a file with no spots is just its header" {
   expect decode(encode([])).is_empty()
 }
 
-test "spots read back in the order that they were written" (places: List<(u64, u32)>) {
-  spots = places.map(((hertz, time)) => spot_of("K{time}", hertz, time))
+// A Spot can't be generated, because of its F16s. Their bits can, and include NaNs and infinities.
+data Fields { call: u64, hertz: u64, time: u32, signal: u16, offset: u16 }
+
+test "spots read back in the order that they were written" (rows: List<Fields>) {
+  spots = rows.map(row => Spot {
+    call: call(row.call.to_radix(16, 1)),
+    hertz: row.hertz,
+    time: row.time,
+    signal: F16.from_bits(row.signal),
+    offset: F16.from_bits(row.offset),
+  })
+
   expect decode(encode(spots)) == spots
 }
 
@@ -26,6 +37,7 @@ test "a failure names the spot with the bad call" {
   var file = two_spots()
   file[48] = 0
   expect decode(file) fails :bad_call(1)
+  expect "{Damaged.bad_call(1)}" == "spot 2 doesn't have a valid callsign"
 }
 
 test "a changed file is refused, or else is written back as it was" (position: u8, byte: u8) {
