@@ -3,7 +3,7 @@
 // A call is filed under itself, and under each text that's left when one of its characters is
 // dropped. Two calls that are one edit apart always share such a key. So do some that aren't, such
 // as K1ABC and K1ACB, so the caller has to check each answer.
-import ./callsign { Call, max_size }
+import ./callsign { Call, max_size, one_edit_apart }
 
 type Key = [u8; max_size]
 
@@ -11,25 +11,81 @@ pub type SimilarCalls { ids_by_key: Map<Key, List<Size>> = Map() }
 
 pub fn SimilarCalls.new() -> SimilarCalls { SimilarCalls {} }
 
+// Whether the id is filed under all of the call's keys.
+pub spec fn SimilarCalls.has(self, call: Call, id: Size) -> Bool {
+  every at in 0..call.characters().size + 1 { @is_filed(key_at(call, at), id) }
+}
+
+spec fn SimilarCalls.is_filed(self, key: Key, id: Size) -> Bool {
+  @ids_by_key.get(key) is some(ids) and ids.has(id)
+}
+
 pub fn SimilarCalls.add(edit self, call: Call, id: Size) {
-  each_key(call, key => @ids_by_key.get_or_insert(key, []).push(id))
+  claim @has(call, id)
+  claim every other: Call {
+    every other_id: Size {
+      if (old self).has(other, other_id) { @has(other, other_id) }
+    }
+  }
+
+  for at in 0..call.characters().size + 1 {
+    invariant every done in 0..at { @is_filed(key_at(call, done), id) }
+    invariant every key: Key {
+      every other_id: Size {
+        if (old self).is_filed(key, other_id) { @is_filed(key, other_id) }
+      }
+    }
+
+    @ids_by_key.get_or_insert(key_at(call, at), []).push(id)
+  }
 }
 
 // Returns the ids of the calls that share a key with this one, in order and with no repeats.
 pub fn SimilarCalls.candidates(self, call: Call) -> List<Size> {
+  // No call that's one edit away is left out.
+  claim every other: Call {
+    every id: Size {
+      if @has(other, id) and one_edit_apart(other.characters(), call.characters()) {
+        result.has(id)
+      }
+    }
+  } by {
+    neighbours_share_a_key(other, call)
+  }
+
   var ids = List<Size>()
-  each_key(call, key => if @ids_by_key.get(key) is some(filed) { ids.extend(filed) })
+  for at in 0..call.characters().size + 1 {
+    invariant every done in 0..at {
+      every id: Size {
+        if @is_filed(key_at(call, done), id) { ids.has(id) }
+      }
+    }
+
+    if @ids_by_key.get(key_at(call, at)) is some(filed) { ids.extend(filed) }
+  }
+
   ids.sort()
   ids.dedup()
   ids
 }
 
-fn each_key(call: Call, visit: fn(Key)) {
-  visit(call.padded)
-  for dropped in 0..call.characters().size {
-    var key = [u8(0); max_size]
-    key[..dropped].copy_from(call.padded[..dropped])
-    key[dropped..max_size - 1].copy_from(call.padded[dropped + 1..])
-    visit(key)
+// The call without the character at this position. Past its last character, that's the whole call.
+fn key_at(call: Call, dropped: Size) -> Key {
+  claim every at in 0..max_size {
+    result[at] == if at < dropped { call.padded[at] } else { call.padded.get(at + 1) else 0 }
+  }
+
+  if dropped >= max_size { return call.padded }
+  var key = [u8(0); max_size]
+  key[..dropped].copy_from(call.padded[..dropped])
+  key[dropped..max_size - 1].copy_from(call.padded[dropped + 1..])
+  key
+}
+
+proof fn neighbours_share_a_key(a: Call, b: Call) {
+  claim if one_edit_apart(a.characters(), b.characters()) {
+    any i in 0..a.characters().size + 1 {
+      any j in 0..b.characters().size + 1 { key_at(a, i) == key_at(b, j) }
+    }
   }
 }
