@@ -26,9 +26,33 @@ pub spec fn is_justified(bust: Bust, spots: [Spot], window: Window, ratio: Ratio
     and bust.likely_heard * 100 >= bust.heard * ratio.units
 }
 
+// Whether the call is one edit from the spot's, and was heard often enough around it.
+spec fn qualifies(call: Call, spot: Spot, spots: [Spot], window: Window, ratio: Ratio) -> Bool {
+  one_edit_apart(call.characters(), spot.call.characters())
+    and times_heard(spots, call, spot, window) * 100
+      >= times_heard(spots, spot.call, spot, window) * ratio.units
+}
+
+// Whether the bust's suggestion was heard more than this call, or as often and is no later in
+// ASCII.
+spec fn Bust.is_as_good_as(self, call: Call, heard: Int) -> Bool {
+  @likely_heard > heard or (@likely_heard == heard and @likely_call <= call)
+}
+
+// Whether no call that qualifies would be a better suggestion.
+pub spec fn is_best(bust: Bust, spots: [Spot], window: Window, ratio: Ratio) -> Bool {
+  opaque
+  every other in spots {
+    if qualifies(other.call, bust.spot, spots, window, ratio) {
+      bust.is_as_good_as(other.call, times_heard(spots, other.call, bust.spot, window))
+    }
+  }
+}
+
 // Returns a bust for each spot that has one, in order of time, then frequency, then call.
 pub fn find_busts(spots: [Spot], window: Window, ratio: Ratio) -> List<Bust> {
   claim every bust in result { is_justified(bust, spots, window, ratio) }
+  claim every bust in result { is_best(bust, spots, window, ratio) }
 
   // Whatever the settings, nobody loses a spot to a call that wasn't heard more often there.
   claim every bust in result { bust.likely_heard > bust.heard >= 1 }
@@ -53,6 +77,9 @@ spec fn Station.is_from(self, spots: [Spot]) -> Bool {
 
 fn stations_in(spots: [Spot]) -> List<Station> {
   claim every station in result { station.is_from(spots) }
+  claim every spot in spots {
+    any station in result { station.call == spot.call }
+  }
 
   groups = spots.group_by(spot => spot.call).entry_list()
   parallel.map(groups, group => Station { call: group.key, track: Track(group.value) })
@@ -66,6 +93,12 @@ type Search {
   rivals: SimilarCalls,  // The stations that were heard often enough to be suggested.
 }
   claim every station in @stations { station.is_from(@spots) }
+  claim every spot in @spots {
+    any station in @stations { station.call == spot.call }
+  }
+  claim every id, station in @stations {
+    if station.track.spots.size * 100 >= @ratio.units { @rivals.has(station.call, id) }
+  }
 
 fn Search.new(spots: [Spot], window: Window, ratio: Ratio) -> Search {
   claim result.spots == spots and result.window == window and result.ratio == ratio
@@ -73,6 +106,12 @@ fn Search.new(spots: [Spot], window: Window, ratio: Ratio) -> Search {
   stations = stations_in(spots)
   var rivals = SimilarCalls()
   for id, station in stations {
+    invariant every done in 0..id {
+      if stations[done].track.spots.size * 100 >= ratio.units {
+        rivals.has(stations[done].call, done)
+      }
+    }
+
     if outnumbers(station.track.spots.size, 1, ratio) { rivals.add(station.call, id) }
   }
 
@@ -82,38 +121,126 @@ fn Search.new(spots: [Spot], window: Window, ratio: Ratio) -> Search {
 fn Search.busts_of(self, station: Station) -> List<Bust> {
   proved require station.is_from(@spots)
   claim every bust in result { is_justified(bust, @spots, @window, @ratio) }
+  claim every bust in result { is_best(bust, @spots, @window, @ratio) }
+
+  @verdicts(station).filter_map(bust => bust)
+}
+
+// Returns the best bust, if there is one, for each spot in the station's track.
+fn Search.verdicts(self, station: Station) -> List<Bust?> {
+  proved require station.is_from(@spots)
+  claim @are_justified(result, station.track)
+  claim every other in @spots { @allow_for(result, station.track, other.call) }
 
   own_counts = @count_around(station, station.track)
   var best = List.filled<Bust?>(own_counts.size, none)
-  for id in @rivals.candidates(station.call) {
-    invariant best.size == own_counts.size and @are_justified(best)
+  candidates = @rivals.candidates(station.call)
+  for done, id in candidates {
+    invariant @are_justified(best, station.track)
+    invariant every tried, rival in @stations {
+      if candidates[..done].has(tried) { @allow_for(best, station.track, rival.call) }
+    }
 
     rival = @stations[id]
-    if not rival.call.is_one_edit_from(station.call) { continue }
-    for at, likely_heard in @count_around(rival, station.track) {
-      heard = own_counts[at]
-      if not outnumbers(likely_heard, heard, @ratio) { continue }
-      bust = Bust { spot: station.track.spots[at], heard, likely_call: rival.call, likely_heard }
-      if bust.beats(best[at]) { best[at] = bust }
+    if rival.call.is_one_edit_from(station.call) {
+      @try_rival(edit best, station, own_counts, rival)
     }
   }
 
-  best.filter_map(bust => bust)
+  prove every id, rival in @stations { @allow_for(best, station.track, rival.call) } by {
+    prove every spot in station.track.spots {
+      if qualifies(rival.call, spot, @spots, @window, @ratio) { candidates.has(id) }
+    } by {
+      only_indexed_calls_qualify(self, spot, id)
+    }
+  }
+
+  best
 }
 
-spec fn Search.are_justified(self, busts: [Bust?]) -> Bool {
-  every each in busts {
-    if each is some(bust) { is_justified(bust, @spots, @window, @ratio) }
+// Suggests the rival for each of the station's spots at which it qualifies and beats the best so
+// far.
+fn Search.try_rival(
+  self,
+  edit best: [Bust?],
+  station: Station,
+  own_counts: [Size],
+  rival: Station,
+) {
+  proved require station.is_from(@spots) and rival.is_from(@spots)
+  proved require rival.call != station.call
+    and one_edit_apart(rival.call.characters(), station.call.characters())
+  proved require @are_counts(own_counts, station.call, station.track)
+  proved require @are_justified(best, station.track)
+  claim @are_justified(best, station.track) and @allow_for(best, station.track, rival.call)
+  claim every call: Call {
+    if @allow_for(old best, station.track, call) { @allow_for(best, station.track, call) }
   }
+
+  for at, likely_heard in @count_around(rival, station.track) {
+    invariant @are_justified(best, station.track)
+    invariant every done in 0..at {
+      @allows_for(best[done], station.track.spots[done], rival.call)
+    }
+
+    invariant every call: Call {
+      if @allow_for(old best, station.track, call) { @allow_for(best, station.track, call) }
+    }
+
+    heard = own_counts[at]
+    if not outnumbers(likely_heard, heard, @ratio) { continue }
+    bust = Bust { spot: station.track.spots[at], heard, likely_call: rival.call, likely_heard }
+    if bust.beats(best[at]) { best[at] = bust }
+  }
+}
+
+// Whether there's a verdict for each of the track's spots, and each bust among them is justified.
+spec fn Search.are_justified(self, verdicts: [Bust?], track: Track) -> Bool {
+  verdicts.size == track.spots.size and every at, verdict in verdicts {
+    if verdict is some(bust) {
+      bust.spot == track.spots[at] and is_justified(bust, @spots, @window, @ratio)
+    }
+  }
+}
+
+// Whether the spot's verdict is a bust that's as good as this call, if the call qualifies.
+spec fn Search.allows_for(self, verdict: Bust?, spot: Spot, call: Call) -> Bool {
+  if qualifies(call, spot, @spots, @window, @ratio) {
+    verdict is some(bust) and bust.is_as_good_as(call, times_heard(@spots, call, spot, @window))
+  }
+}
+
+spec fn Search.allow_for(self, verdicts: [Bust?], track: Track, call: Call) -> Bool {
+  verdicts.size == track.spots.size
+    and every at, spot in track.spots { @allows_for(verdicts[at], spot, call) }
+}
+
+spec fn Search.are_counts(self, counts: [Size], call: Call, centres: Track) -> Bool {
+  counts.size == centres.spots.size and every at, centre in centres.spots {
+    counts[at] == times_heard(@spots, call, centre, @window)
+  }
+}
+
+// The index leaves out the stations that are too rare to outnumber even one spot.
+proof fn only_indexed_calls_qualify(search: Search, spot: Spot, id: Size) {
+  require search.spots.has(spot), id < search.stations.size
+
+  spec rival = search.stations[id]
+  claim if qualifies(rival.call, spot, search.spots, search.window, search.ratio) {
+    search.rivals.has(rival.call, id)
+  }
+
+  spec heard = times_heard(search.spots, spot.call, spot, search.window)
+  prove heard >= 1
+  prove heard * search.ratio.units >= search.ratio.units
+  prove rival.is_from(search.spots)
+  prove times_heard(search.spots, rival.call, spot, search.window) <= rival.track.spots.size
 }
 
 // Counts how often the station was heard around each of the centres.
 fn Search.count_around(self, station: Station, centres: Track) -> List<Size> {
   proved require station.is_from(@spots)
-  claim result.size == centres.spots.size
-  claim every at, centre in centres.spots {
-    result[at] == times_heard(@spots, station.call, centre, @window)
-  }
+  claim @are_counts(result, station.call, centres)
 
   counts_around(station.track, centres, @window)
 }
