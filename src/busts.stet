@@ -1,4 +1,6 @@
 // Decides which spots were probably misheard.
+part busts_proof
+
 import parallel
 import ./callsign { Call, one_edit_apart }
 import ./similar { SimilarCalls }
@@ -33,8 +35,15 @@ spec fn qualifies(call: Call, spot: Spot, spots: [Spot], window: Window, ratio: 
       >= times_heard(spots, spot.call, spot, window) * ratio.units
 }
 
-// Whether the bust's suggestion was heard more than this call, or as often and is no later in
-// ASCII.
+// Whether any call in the file qualifies to replace the spot's.
+pub spec fn is_suspect(spot: Spot, spots: [Spot], window: Window, ratio: Ratio) -> Bool {
+  opaque
+  any other in spots { qualifies(other.call, spot, spots, window, ratio) }
+}
+
+spec fn times_reported(busts: [Bust], spot: Spot) -> Int { busts.count(bust => bust.spot == spot) }
+
+// Whether the suggested call was heard more than this one, or as often and is no later in ASCII.
 spec fn Bust.is_as_good_as(self, call: Call, heard: Int) -> Bool {
   @likely_heard > heard or (@likely_heard == heard and @likely_call <= call)
 }
@@ -54,12 +63,20 @@ pub fn find_busts(spots: [Spot], window: Window, ratio: Ratio) -> List<Bust> {
   claim every bust in result { is_justified(bust, spots, window, ratio) }
   claim every bust in result { is_best(bust, spots, window, ratio) }
 
+  // No bust is missed or repeated. Identical records are different spots, so each gets a bust.
+  claim every spot: Spot {
+    times_reported(result, spot)
+      == if is_suspect(spot, spots, window, ratio) { spots.count_of(spot) } else { 0 }
+  }
+
+  claim result.sorted(
+    (a, b) => (a.spot.time, a.spot.hertz, a.spot.call) < (b.spot.time, b.spot.hertz, b.spot.call)
+  )
+
   // Whatever the settings, nobody loses a spot to a call that wasn't heard more often there.
   claim every bust in result { bust.likely_heard > bust.heard >= 1 }
 
-  search = Search(spots, window, ratio)
-  found = parallel.map(search.stations, station => search.busts_of(station))
-  var busts = found.flat_map(each => each)
+  var busts = Search(spots, window, ratio).all_busts()
   busts.sort_by(bust => (bust.spot.time, bust.spot.hertz, bust.spot.call))
   busts
 }
@@ -81,8 +98,16 @@ fn stations_in(spots: [Spot]) -> List<Station> {
     any station in result { station.call == spot.call }
   }
 
-  groups = spots.group_by(spot => spot.call).entry_list()
-  parallel.map(groups, group => Station { call: group.key, track: Track(group.value) })
+  claim every spot: Spot { copies_in(result, spot) == spots.count_of(spot) }
+
+  by_call = spots.group_by(spot => spot.call)
+  groups = by_call.entry_list()
+  stations = parallel.map(groups, group => Station { call: group.key, track: Track(group.value) })
+  prove every spot: Spot { copies_in(stations, spot) == spots.count_of(spot) } by {
+    groups_hold_every_copy(spots, by_call, stations, spot)
+  }
+
+  stations
 }
 
 type Search {
@@ -96,6 +121,7 @@ type Search {
   claim every spot in @spots {
     any station in @stations { station.call == spot.call }
   }
+  claim every spot: Spot { copies_in(@stations, spot) == @spots.count_of(spot) }
   claim every id, station in @stations {
     if station.track.spots.size * 100 >= @ratio.units { @rivals.has(station.call, id) }
   }
@@ -118,12 +144,25 @@ fn Search.new(spots: [Spot], window: Window, ratio: Ratio) -> Search {
   Search { spots: proof_only(spots), window, ratio, stations, rivals }
 }
 
+fn Search.all_busts(self) -> List<Bust> {
+  claim every bust in result { @is_right(bust) }
+  claim every spot: Spot {
+    times_reported(result, spot) == @busts_due(spot, @spots.count_of(spot))
+  }
+
+  found = parallel.map(@stations, station => @busts_of(station))
+  proof reports_add_up(self, @stations, found)
+  found.flat_map(each => each)
+}
+
 fn Search.busts_of(self, station: Station) -> List<Bust> {
   proved require station.is_from(@spots)
-  claim every bust in result { is_justified(bust, @spots, @window, @ratio) }
-  claim every bust in result { is_best(bust, @spots, @window, @ratio) }
+  claim every bust in result { @is_right(bust) }
+  claim @reports_all(result, station.track.spots)
 
-  @verdicts(station).filter_map(bust => bust)
+  verdicts = @verdicts(station)
+  proof reports_follow_verdicts(self, verdicts, station.track.spots)
+  verdicts.filter_map(bust => bust)
 }
 
 // Returns the best bust, if there is one, for each spot in the station's track.
@@ -158,8 +197,7 @@ fn Search.verdicts(self, station: Station) -> List<Bust?> {
   best
 }
 
-// Suggests the rival for each of the station's spots at which it qualifies and beats the best so
-// far.
+// Suggests the rival for each of the station's spots where it qualifies and is the best so far.
 fn Search.try_rival(
   self,
   edit best: [Bust?],
@@ -192,49 +230,6 @@ fn Search.try_rival(
     bust = Bust { spot: station.track.spots[at], heard, likely_call: rival.call, likely_heard }
     if bust.beats(best[at]) { best[at] = bust }
   }
-}
-
-// Whether there's a verdict for each of the track's spots, and each bust among them is justified.
-spec fn Search.are_justified(self, verdicts: [Bust?], track: Track) -> Bool {
-  verdicts.size == track.spots.size and every at, verdict in verdicts {
-    if verdict is some(bust) {
-      bust.spot == track.spots[at] and is_justified(bust, @spots, @window, @ratio)
-    }
-  }
-}
-
-// Whether the spot's verdict is a bust that's as good as this call, if the call qualifies.
-spec fn Search.allows_for(self, verdict: Bust?, spot: Spot, call: Call) -> Bool {
-  if qualifies(call, spot, @spots, @window, @ratio) {
-    verdict is some(bust) and bust.is_as_good_as(call, times_heard(@spots, call, spot, @window))
-  }
-}
-
-spec fn Search.allow_for(self, verdicts: [Bust?], track: Track, call: Call) -> Bool {
-  verdicts.size == track.spots.size
-    and every at, spot in track.spots { @allows_for(verdicts[at], spot, call) }
-}
-
-spec fn Search.are_counts(self, counts: [Size], call: Call, centres: Track) -> Bool {
-  counts.size == centres.spots.size and every at, centre in centres.spots {
-    counts[at] == times_heard(@spots, call, centre, @window)
-  }
-}
-
-// The index leaves out the stations that are too rare to outnumber even one spot.
-proof fn only_indexed_calls_qualify(search: Search, spot: Spot, id: Size) {
-  require search.spots.has(spot), id < search.stations.size
-
-  spec rival = search.stations[id]
-  claim if qualifies(rival.call, spot, search.spots, search.window, search.ratio) {
-    search.rivals.has(rival.call, id)
-  }
-
-  spec heard = times_heard(search.spots, spot.call, spot, search.window)
-  prove heard >= 1
-  prove heard * search.ratio.units >= search.ratio.units
-  prove rival.is_from(search.spots)
-  prove times_heard(search.spots, rival.call, spot, search.window) <= rival.track.spots.size
 }
 
 // Counts how often the station was heard around each of the centres.
