@@ -16,7 +16,17 @@ Call is Shown {
 
 fn is_call_character(byte: u8) -> Bool { byte is 'A'..='Z' | '0'..='9' | '/' }
 
+// What README.md says that a call is. It shares nothing with the code's own test.
+pub spec fn is_call(text: [u8]) -> Bool {
+  1 <= text.size <= 16
+    and every byte in text { 'A' <= byte <= 'Z' or '0' <= byte <= '9' or byte == '/' }
+}
+
 fn is_padded_call(padded: [u8; max_size]) -> Bool {
+  claim result == any size in 0..=16 {
+    is_call(padded[..size]) and every byte in padded[size..] { byte == 0 }
+  }
+
   size = padded.find_or_end(0)
   size > 0 and padded[..size].all(is_call_character) and padded[size..].all(byte => byte == 0)
 }
@@ -27,6 +37,10 @@ pub fn Call.from_padded(padded: [u8; max_size]) -> Call? {
 
 // Accepts 1 to 16 letters, digits and slashes, in either case.
 pub fn Call.parse(text: [u8]) -> Call? {
+  spec capitals = text.map(byte => byte.upper_ascii())
+  claim (result is not none) == is_call(capitals)
+  claim if result is some(call) { call.characters() == capitals }
+
   if text.size > max_size or text.has(0) { return none }
   var padded = [u8(0); max_size]
   for at, byte in text { padded[at] = byte.upper_ascii() }
@@ -38,6 +52,12 @@ pub fn Call.characters(self) -> [u8] {
   claim every at in result.size..max_size { @padded[at] == 0 }
 
   @padded[..@padded.find_or_end(0)]
+}
+
+// So a tie between two calls, or two busts, is settled in ASCII order.
+pub proof fn calls_compare_as_text(a: Call, b: Call) {
+  claim (a == b) == (a.characters() == b.characters())
+  claim (a < b) == (a.characters() < b.characters())
 }
 
 // Whether changing, adding or dropping one character turns `a` into `b`.
