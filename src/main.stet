@@ -38,6 +38,15 @@ Pack is cli.Cli { out as "-o --out" }
 type Refusal = bad_line(Int, spot_text.Problem) | out_is_input
 
 fn pack(lines: cli.FileOrDash, out: cli.File) {
+  // Nothing is written after a bad line, or over the input.
+  claim before io.save_or_print(_, _) { spot_text.parse never failed }
+  claim before io.save_or_print(path, _) {
+    path == out.path()
+      and if lines.path() is some(input) { io.is_same_file(input, out.path()) returned false }
+  }
+
+  claim never uses files except [files.read, io.save_or_print]
+
   if lines.path() is some(input) and io.is_same_file(input, out.path()) {
     fail Refusal.out_is_input
   }
@@ -53,10 +62,26 @@ fn pack(lines: cli.FileOrDash, out: cli.File) {
 }
 
 fn read_spots(file: cli.FileOrDash) -> List<Spot> {
+  claim if succeeds {
+    any io.Reader.read_all(_) returned contents { spot_file.is_file_of(contents, result) }
+  }
+
   spot_file.decode(io.reader_or_stdin(file.path()).read_all())
 }
 
 fn find(file: cli.FileOrDash, options: Find) {
+  // All of the file's spots are searched, with the operator's settings, and every bust is printed.
+  claim before find_busts(searched, within, times) {
+    (last read_spots(file) returned all and searched == all)
+      and within.hertz == options.hertz
+      and within.seconds == options.time.seconds()
+      and times == options.ratio
+  }
+
+  claim if succeeds {
+    any find_busts(_, _, _) returned all { io.printed() == bust_table(all).bytes }
+  }
+
   spots = read_spots(file)
 
   // Spots are a whole number of seconds apart, so dropping a fraction changes nothing.
