@@ -42,6 +42,11 @@ test "the call that's heard most is suggested, and a tie goes to the first in AS
   expect verdicts(spots + repeated(4, "K1ABC"), 3) == ["K1AB 1 K1ABC 4"]
 }
 
+test "a suggested call may itself be flagged in favour of a third" {
+  spots = repeated(1, "K1A") + repeated(2, "K1AB") + repeated(4, "K1ABC")
+  expect verdicts(spots, 2) == ["K1A 1 K1AB 2", "K1AB 2 K1ABC 4", "K1AB 2 K1ABC 4"]
+}
+
 // Follows the spec's words, and uses none of the program's code.
 fn model(spots: [Spot], hertz: Int, seconds: Int, hundredths: Int) -> List<Bust> {
   calls = Set.of(spots.map(spot => spot.call)).keys().sorted_by(call => "{call}")

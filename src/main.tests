@@ -1,5 +1,7 @@
 // These tests run the real main on a simulated machine.
-import server/scenarios { CommandResult, check_all_or_nothing, read_file, run_command, write_file }
+import server/scenarios {
+  CommandResult, check_all_or_nothing, read_file, read_file_bytes, run_command, write_file,
+}
 
 const lines = """
   2026-11-28T14:00:00Z 14025000 K1ABC 21.5 -0.3
@@ -99,6 +101,45 @@ test "find prints only a summary if there are no busts" with scenarios {
   with_tool(() => {
     expect run_command("find log.spots")
       == CommandResult { stderr: "0 suspected busts in 2 spots\n" }
+  })
+}
+
+fn packed_contest() -> List<u8> { read_file_bytes("contest.spots") else panic("it was packed") }
+
+test "a file that's cut between records, or ends in a bad one, prints no spots" with scenarios {
+  command = each("find", "list")
+  with_contest(() => {
+    var file = packed_contest()
+    last_record = file.size - 32
+    expect run_command("{command} -", input: file[..last_record]) == refusal(
+      1,
+      "can't use this file: its header counts 12 spots of 32 bytes, but 352 bytes follow",
+    )
+
+    file[last_record] = '?'
+    expect run_command("{command} -", input: file)
+      == refusal(1, "can't use this file: spot 12 doesn't have a valid callsign")
+  })
+}
+
+test "another program's NaNs and infinities are shown, and change no bust" with scenarios {
+  stdout = """
+    TIME                     HERTZ  SIGNAL  CALL    HEARD  LIKELY  HEARD
+    2026-11-28T14:00:05Z  14025200     NaN  K1ABD       1  K1ABC       6
+    2026-11-28T14:01:44Z  14025100     NaN  EK1ABC      1  K1ABC       6
+
+    """
+  with_contest(() => {
+    var file = packed_contest()
+    for record in 16..file.size by 32 {
+      file.store_le16(record + 28, 0x7e01)
+      file.store_le16(record + 30, 0x7c00)
+    }
+
+    expect run_command("find -", input: file)
+      == CommandResult { stdout, stderr: "2 suspected busts in 12 spots\n" }
+    expect run_command("list -", input: file).stdout.lines()[0]
+      == "2026-11-28T14:00:02Z 14025100 K1ABC NaN Infinity"
   })
 }
 

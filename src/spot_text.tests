@@ -32,6 +32,34 @@ test "a number that an F16 can't hold is refused" {
   expect parse("2026-11-28T14:03:10Z 7000000 K1ABC 20 {number}") fails :bad_offset
 }
 
+test "a number is rounded to the nearest F16, and a tie to the even one" {
+  // From 2048 to 4096, the F16s are two apart.
+  (given, stored) =
+    each(("2048.9", "2048"), ("2049.0000001", "2050"), ("2049", "2048"), ("2051", "2052"))
+  start = "2026-11-28T14:03:10Z 7000000 K1ABC"
+  expect line(parse("{start} {given} -{given}")) == "{start} {stored} -{stored}"
+}
+
+type FiniteBits = u16 where (it & 0x7c00) != 0x7c00
+
+test "any spot with finite numbers reads back from its line" (
+  number: u64,
+  hertz: u64,
+  time: u32,
+  signal: FiniteBits,
+  offset: FiniteBits,
+) {
+  spot = Spot {
+    call: call(number.to_radix(16, 1)),
+    hertz,
+    time,
+    signal: F16.from_bits(signal),
+    offset: F16.from_bits(offset),
+  }
+
+  expect parse(line(spot)) == spot
+}
+
 test "every finite F16 reads back from its text" {
   for magnitude in 0..0x7c00 {
     for value in [F16.from_bits(u16(magnitude)), F16.from_bits(u16(magnitude + 0x8000))] {

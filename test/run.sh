@@ -23,6 +23,13 @@ expect_exit 0 "$PROGRAM" pack log.txt -o log.spots
 expect_exit 0 "$PROGRAM" list - < log.spots
 diff log.txt out
 
+ln -s log.txt soft_link
+ln log.txt hard_link
+for link in soft_link hard_link; do
+  expect_exit 2 "$PROGRAM" pack log.txt -o "$link"
+  expect_text err 'would overwrite the input'
+done
+
 head -c 40 log.spots > short.spots
 expect_exit 1 "$PROGRAM" list short.spots
 expect_text err 'but 24 bytes follow'
