@@ -35,8 +35,14 @@ pub fn line(spot: Spot) -> Text {
 
 fn parse_time(text: [u8]) -> u32? {
   moment = try time.parse(text)
-  if moment.micros() % 1_000_000 != 0 { return none }
+  if has_fraction(text) { return none }
   u32.of(moment.seconds())
+}
+
+// This reads the text, because time.parse drops anything finer than a microsecond.
+fn has_fraction(timestamp: [u8]) -> Bool {
+  rest = timestamp.cut('.').1 else return false
+  rest.get(rest.skip(0, "0")) is some(byte) and byte.is_digit()
 }
 
 pub fn time_text(seconds: u32) -> Text {

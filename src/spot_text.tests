@@ -26,6 +26,17 @@ test "a time that a record can't hold is refused" {
   expect parse("{when} 7000000 K1ABC 20 0") fails :bad_time
 }
 
+test "a fraction of a second is refused however small it is, unless it's all zeros" {
+  zone = each("Z", "+01:00")
+  rest = "{zone} 7000000 K1ABC 20 0"
+  expect parse("2026-11-28T14:03:10.{each("0000001", "000000000000001")}{rest}") fails :bad_time
+  expect parse("2026-11-28T14:03:10.0000000{rest}") == parse("2026-11-28T14:03:10{rest}")
+}
+
+test "a leap second is stored as the second after it" {
+  expect time_text(parse("2016-12-31T23:59:60Z 7000000 K1ABC 20 0").time) == "2017-01-01T00:00:00Z"
+}
+
 test "a number that an F16 can't hold is refused" {
   number = each("65505", "-1e9", "inf", "NaN", "loud")
   expect parse("2026-11-28T14:03:10Z 7000000 K1ABC {number} 0") fails :bad_signal
