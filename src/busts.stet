@@ -75,6 +75,8 @@ pub fn find_busts(spots: [Spot], window: Window, ratio: Ratio) -> List<Bust> {
 
   // Whatever the settings, nobody loses a spot to a call that wasn't heard more often there.
   claim every bust in result { bust.likely_heard > bust.heard >= 1 }
+  claim never panics
+  claim terminates
 
   var busts = Search(spots, window, ratio).all_busts()
   busts.sort_by(bust => (bust.spot.time, bust.spot.hertz, bust.spot.call))
@@ -122,6 +124,7 @@ type Search {
     any station in @stations { station.call == spot.call }
   }
   claim every spot: Spot { copies_in(@stations, spot) == @spots.count_of(spot) }
+  claim @rivals.ids_are_below(@stations.size)
   claim every id, station in @stations {
     if station.track.spots.size * 100 >= @ratio.units { @rivals.has(station.call, id) }
   }
@@ -132,6 +135,7 @@ fn Search.new(spots: [Spot], window: Window, ratio: Ratio) -> Search {
   stations = stations_in(spots)
   var rivals = SimilarCalls()
   for id, station in stations {
+    invariant rivals.ids_are_below(id)
     invariant every done in 0..id {
       if stations[done].track.spots.size * 100 >= ratio.units {
         rivals.has(stations[done].call, done)

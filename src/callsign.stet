@@ -66,14 +66,14 @@ pub spec fn one_edit_apart(a: [u8], b: [u8]) -> Bool {
     or (any at in 0..b.size { drops_at(b, a, at) })
 }
 
-spec fn changes_at(a: [u8], b: [u8], at: Int) -> Bool {
+pub spec fn changes_at(a: [u8], b: [u8], at: Int) -> Bool {
   0 <= at < a.size == b.size
     and a[at] != b[at]
     and a[..at] == b[..at]
     and a[at + 1..] == b[at + 1..]
 }
 
-spec fn drops_at(a: [u8], b: [u8], at: Int) -> Bool {
+pub spec fn drops_at(a: [u8], b: [u8], at: Int) -> Bool {
   0 <= at < a.size == b.size + 1 and a[..at] == b[..at] and a[at + 1..] == b[at..]
 }
 

@@ -33,6 +33,8 @@ pub spec fn is_file_of(file: [u8], spots: [Spot]) -> Bool {
 }
 
 pub fn decode(file: [u8]) -> List<Spot> fails Damaged {
+  claim never panics
+  claim terminates
   claim if succeeds { is_file_of(file, result) }
   claim every spots: List<Spot> {
     if is_file_of(file, spots) { succeeds and result == spots }
