@@ -136,11 +136,6 @@ fn Search.new(spots: [Spot], window: Window, ratio: Ratio) -> Search {
   var rivals = SimilarCalls()
   for id, station in stations {
     invariant rivals.ids_are_below(id)
-    invariant every done in 0..id {
-      if stations[done].track.spots.size * 100 >= ratio.units {
-        rivals.has(stations[done].call, done)
-      }
-    }
 
     if outnumbers(station.track.spots.size, 1, ratio) { rivals.add(station.call, id) }
   }
@@ -179,7 +174,6 @@ fn Search.verdicts(self, station: Station) -> List<Bust?> {
   var best = List.filled<Bust?>(own_counts.size, none)
   candidates = @rivals.candidates(station.call)
   for done, id in candidates {
-    invariant @are_justified(best, station.track)
     invariant every tried, rival in @stations {
       if candidates[..done].has(tried) { @allow_for(best, station.track, rival.call) }
     }

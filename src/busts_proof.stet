@@ -57,9 +57,6 @@ proof fn only_indexed_calls_qualify(search: Search, spot: Spot, id: Size) {
     search.rivals.has(rival.call, id)
   }
 
-  spec heard = times_heard(search.spots, spot.call, spot, search.window)
-  prove heard >= 1
-  prove heard * search.ratio.units >= search.ratio.units
   prove rival.is_from(search.spots)
   prove times_heard(search.spots, rival.call, spot, search.window) <= rival.track.spots.size
 }
@@ -80,9 +77,6 @@ proof fn groups_hold_every_copy(
   claim copies_in(stations, spot) == spots.count_of(spot)
 
   sum_by_groups(spots, each => each.call, by_call, each => Int(each == spot))
-  prove every at, group in by_call.entry_list() {
-    stations[at].track.spots.count_of(spot) == group.value.sum(each => Int(each == spot))
-  }
 }
 
 proof fn reports_follow_verdicts(search: Search, verdicts: [Bust?], spots: [Spot]) {

@@ -115,13 +115,15 @@ proof fn neighbours_share_a_key(a: Call, b: Call) {
     }
   }
 
-  // Drop the changed character from both calls, or the extra one from the longer.
   spec x = a.characters()
   spec y = b.characters()
+
+  // If a character was changed, drop it from both calls.
   prove every at in 0..x.size {
     if changes_at(x, y, at) { key_at(a, at) == key_at(b, at) }
   }
 
+  // If one call has an extra character, dropping that leaves the whole of the other.
   prove every at in 0..x.size {
     if drops_at(x, y, at) { key_at(a, at) == key_at(b, y.size) }
   }

@@ -91,9 +91,10 @@ proof fn one_file_for_spots(a: [u8], b: [u8], spots: [Spot]) {
   require is_file_of(a, spots), is_file_of(b, spots)
   claim a == b
 
-  prove a[8..16] == b[8..16]
   prove every at in 16..a.size { a[at] == b[at] } by {
     spec index = (at - 16) / 32
+
+    // Past the header, each byte of either file is the same byte of the same record.
     prove a[at] == spots[index].record()[(at - 16) % 32]
     prove b[at] == spots[index].record()[(at - 16) % 32]
   }
