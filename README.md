@@ -33,13 +33,36 @@ It begins with `SKIMSPT1` and the number of spots, in 8 bytes. A record of 32 by
 | 30-31 | The offset in hertz, as another |
 
 ## What's proved
+The proofs cover every input, as long as memory doesn't run out.
+
+**The search,** for any spots, windows and ratio:
 - A spot is only flagged in favour of a different call that's exactly one edit away.
 - A bust's two counts are the true numbers of those calls' spots in the windows around it, and the suggested call's is at least the ratio times the flagged one's.
+- Every spot that has such a call nearby is reported, once. Identical records are each reported.
+- If several calls qualify, the one that was heard most is suggested, and a tie goes to the first in ASCII order.
+- Busts come in order of time, then frequency, then call.
 - The sliding window's counts equal those from counting each spot's neighbours one by one.
-- Reading a record and writing it back gives the same bytes, and every spot that's written reads back the same.
-- A file is only accepted if it holds exactly as many records as its header says, and each spot that's read is its record's. No file can make the reader panic, short of running out of memory.
+- The search always finishes, and never panics.
+
+**The spot file:**
+- The writer lays out the header and each record as described above. The reader accepts every such file, and nothing else.
+- Reading a record or a whole file and writing it back gives the same bytes, and any spots that are written read back the same, in the same order.
+- A valid file that's cut short anywhere is refused.
+- Decoding a file always finishes, and never panics.
+
+**The commands:**
+- `find` searches all the spots in the bytes that it read, with the settings that it was passed. If it succeeds, it has printed the table of just those busts. Reading the settings and laying out the table are only tested.
+- `pack` accepts just the calls described above, in either case, and stores them in capitals. Reading the rest of a line is only tested.
+- `pack` writes nothing once a line has failed to parse, and only writes after finding that a named input isn't the output file. Whether two names lead to one file is only tested.
 
 ## What's only tested
-- That no bust is missed or listed twice, and that the best of several calls is suggested. Those are compared with a plain model on generated spots, and with known answers on a million.
-- That a whole file reads back as it was written.
-- Reading the options and lines of text, and printing the results.
+- Reading the command line. Each default is tested on both sides of its edge.
+- Splitting `pack`'s input into lines and fields, reading their times and numbers, and passing every line's spot to the writer.
+- The text of `find`'s table and summary, of `list`'s lines and of the messages, and the exit codes.
+- That `pack` leaves the old file or the new one after a kill, a power cut or a disk failure.
+- That a million spots give their known busts. Nothing is proved about speed or memory.
+
+The search is also compared with a plain model on generated spots, in case its claims misstate the rules.
+
+## What's checked at run time
+A ratio of 1 or less, or a window below zero, is refused as the options are read. The proofs rely on that.
