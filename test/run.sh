@@ -25,10 +25,21 @@ diff log.txt out
 
 ln -s log.txt soft_link
 ln log.txt hard_link
-for link in soft_link hard_link; do
-  expect_exit 2 "$PROGRAM" pack log.txt -o "$link"
-  expect_text err 'would overwrite the input'
+cp log.txt original.txt
+for input in log.txt /dev/stdin -; do
+  for output in log.txt soft_link hard_link; do
+    expect_exit 2 "$PROGRAM" pack "$input" -o "$output" < log.txt
+    expect_text err 'would overwrite the input'
+    cmp original.txt "$output"
+  done
 done
+
+# A redirected input can still go to a new file, over another file or down a pipe.
+for output in new.spots original.txt; do
+  expect_exit 0 "$PROGRAM" pack - -o "$output" < log.txt
+  cmp log.spots "$output"
+done
+"$PROGRAM" pack - -o /dev/stdout < log.txt | cmp - log.spots
 
 head -c 40 log.spots > short.spots
 expect_exit 1 "$PROGRAM" list short.spots
