@@ -1,7 +1,7 @@
 // The `bustfinder` command. This is the only module that reads files or prints.
 import cli
 import io
-import system
+import system { Stdin }
 import ./busts { Ratio, find_busts }
 import ./report { bust_table }
 import ./spot { Spot }
@@ -37,12 +37,25 @@ Pack is cli.Cli { out as "-o --out" }
 
 type Refusal = bad_line(Int, spot_text.Problem) | out_is_input
 
+// Whether the system has said that this path doesn't lead to the input, however that arrives.
+spec fn is_known_apart(path: Path, lines: cli.FileOrDash) -> Bool {
+  if lines.path() is some(input) {
+    io.is_same_file(input, path) returned false
+  } else {
+    Stdin.stat_file returned :stream
+      or any Stdin.stat_file returned :ok(input) {
+        any io.stat(asked) returned found {
+          asked == path and if found is some(file) { not file.is_same_file(input) }
+        }
+      }
+  }
+}
+
 fn pack(lines: cli.FileOrDash, out: cli.File) {
   // Nothing is written after a bad line, or over the input.
   claim before io.save_or_print(_, _) { spot_text.parse never failed }
   claim before io.save_or_print(path, _) {
-    path == out.path()
-      and if lines.path() is some(input) { io.is_same_file(input, out.path()) returned false }
+    path == out.path() and is_known_apart(out.path(), lines)
   }
 
   claim never uses files except [files.read, io.save_or_print]
