@@ -19,4 +19,4 @@
 - Busts are listed by time, then frequency, then call. With none, standard output is empty. The summary always goes to standard error.
 - `pack` takes calls in either case and stores capitals. It takes RFC 3339 times in whole seconds, from 1970 to early 2106. A leap second is stored as the second after it.
 - `pack` rounds a signal strength or an offset to the nearest 16-bit float, and refuses one beyond ±65504, an infinity or a NaN. Another program's file may hold those last two, and `find` and `list` accept it.
-- One bad line or record refuses the whole input. `pack` then leaves its output as it was, and it never overwrites an input that's named on the command line.
+- One bad line or record refuses the whole input. `pack` then leaves its output as it was, and it never overwrites an input that's named on the command line or redirected with `<`. It can't tell which file is behind a pipe, `<>` or an input that's been partly read.

@@ -53,7 +53,7 @@ The proofs cover every input, as long as memory doesn't run out.
 **The commands:**
 - `find` searches all the spots in the bytes that it read, with the settings that it was passed. If it succeeds, it has printed the table of just those busts. Reading the settings and laying out the table are only tested.
 - The reader of callsigns that `pack` uses accepts just those described above, in either case, and gives them in capitals. Picking the call out of its line is only tested.
-- `pack` writes nothing once a line has failed to parse, and only writes after finding that a named input isn't the output file. Whether two names lead to one file is only tested.
+- `pack` writes nothing once a line has failed to parse, and only writes after finding that the output isn't its input file, whether that's named or redirected with `<`. Telling whether two files are one is only tested.
 
 ## What's only tested
 - Reading the command line. Each default is tested on both sides of its edge.

@@ -51,6 +51,13 @@ spec fn is_known_apart(path: Path, lines: cli.FileOrDash) -> Bool {
   }
 }
 
+// The input may be named, or redirected as in `pack - < FILE`. Where a pipe leads can't be told.
+fn is_input(path: Path, lines: cli.FileOrDash) -> Bool {
+  if lines.path() is some(input) { return io.is_same_file(input, path) }
+  :ok(redirected) = Stdin.stat_file() else return false
+  io.stat(path) is some(file) and file.is_same_file(redirected)
+}
+
 fn pack(lines: cli.FileOrDash, out: cli.File) {
   // Nothing is written after a bad line, or over the input.
   claim before io.save_or_print(_, _) { spot_text.parse never failed }
@@ -60,9 +67,7 @@ fn pack(lines: cli.FileOrDash, out: cli.File) {
 
   claim never uses files except [files.read, io.save_or_print]
 
-  if lines.path() is some(input) and io.is_same_file(input, out.path()) {
-    fail Refusal.out_is_input
-  }
+  if is_input(out.path(), lines) { fail Refusal.out_is_input }
 
   var spots = List<Spot>(), line_number = 0
   io.reader_or_stdin(lines.path()).each_line(line => {
