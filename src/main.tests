@@ -34,6 +34,14 @@ test "pack reads standard input, and skips comments and blank lines" with scenar
   })
 }
 
+test "a comment that ends in a lone CR doesn't hide the spots after it" with scenarios {
+  with_tool(() => {
+    log = "# 20 metres\n{lines}".replace("\n", "\r")
+    expect run_command("pack - -o other", input: log) == CommandResult {}
+    expect run_command("list other").stdout == lines
+  })
+}
+
 test "a bad line is named, and the old file is kept" with scenarios {
   with_tool(() => {
     expect run_command("pack - -o log.spots", input: "{lines}\n2026-11-28T14:00:05Z 7.1 K1A 4 0")
