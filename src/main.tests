@@ -42,6 +42,45 @@ test "a comment that ends in a lone CR doesn't hide the spots after it" with sce
   })
 }
 
+type LineKind = spot | comment | commented_spot | blank | empty
+
+table LineEnd | characters: Str {
+  lf          | "\n"
+  cr_lf       | "\r\n"
+  cr          | "\r"
+}
+
+test "every spot is packed and every line is counted, however the lines end" (
+  layout: List<(LineKind, LineEnd)>,
+) with scenarios {
+  var log = "", listed = "", line_count = 0
+  for at, (kind, end) in layout {
+    spot = "2026-11-28T14:00:00Z {7_000_000 + at} K1ABC 20 0"
+    line = match kind {
+      :spot => spot
+      :comment => " # 40 metres"
+      :commented_spot => "#{spot}"
+      :blank => " \t"
+      :empty => ""
+    }
+
+    // An LF straight after a CR is part of the same line end.
+    if not (log.ends_with("\r") and kind is :empty and end is :lf) { line_count += 1 }
+    log.add("{line}{end.characters}")
+    if kind is :spot { listed.add("{spot}\n") }
+  }
+
+  with_tool(() => {
+    for text in [log[..], log.trim_end()] {
+      expect run_command("pack - -o other", input: text) == CommandResult {}
+      expect run_command("list other") == CommandResult { stdout: listed }
+    }
+
+    expect run_command("pack - -o other", input: "{log}2026-11-28T14:00:05Z 7.1 K1A 4 0")
+      == refusal(1, "line {line_count + 1}: expected a frequency in whole hertz")
+  })
+}
+
 test "a bad line is named, and the old file is kept" with scenarios {
   with_tool(() => {
     expect run_command("pack - -o log.spots", input: "{lines}\n2026-11-28T14:00:05Z 7.1 K1A 4 0")
