@@ -14,7 +14,7 @@ That prints:
 
 ## Commands
 - `find FILE` counts the calls within `--hertz` above or below each spot, and within `--time` before or after it. It flags the spot if a call with one character changed, added or dropped was heard there at least `--ratio` times as often as the spot's own. The values above are the defaults. A ratio has to be more than 1, and may have two decimal places.
-- `pack LINES -o FILE` makes a spot file from text. A line such as `2026-11-28T14:00:02Z 14025100 K1ABC 24 -0.3` has the time, the frequency in hertz, the call, the signal strength and the offset. Blank lines and those that begin with `#` are skipped.
+- `pack LINES -o FILE` makes a spot file from text. A line such as `2026-11-28T14:00:02Z 14025100 K1ABC 24 -0.3` has the time, the frequency in hertz, the call, the signal strength and the offset. Lines may end in LF, CR LF or CR. Blank lines and those that begin with `#` are skipped.
 - `list FILE` prints a spot file as such lines.
 
 An input of `-` is standard input. The exit code is 0 whether or not there are busts, 1 for a damaged file or a bad line, and 2 for a bad option or a file that can't be read or written.

@@ -70,10 +70,14 @@ fn pack(lines: cli.FileOrDash, out: cli.File) {
   if is_input(out.path(), lines) { fail Refusal.out_is_input }
 
   var spots = List<Spot>(), line_number = 0
-  io.reader_or_stdin(lines.path()).each_line(line => {
-    line_number += 1
-    if line.trim().is_empty() or line.trim().starts_with("#") { return }
-    spots.push(spot_text.parse(line) catch problem { fail Refusal.bad_line(line_number, problem) })
+  io.reader_or_stdin(lines.path()).each_line(text => {
+    // each_line stops at LF or CR LF, but a lone CR ends a line too.
+    for line in text.split('\r') {
+      line_number += 1
+      if line.trim().is_empty() or line.trim().starts_with("#") { continue }
+      spot = spot_text.parse(line) catch problem { fail Refusal.bad_line(line_number, problem) }
+      spots.push(spot)
+    }
   })
 
   io.save_or_print(out.path(), add => add(spot_file.encode(spots)))
