@@ -17,9 +17,9 @@ That prints:
 - `pack LINES -o FILE` makes a spot file from text. A line such as `2026-11-28T14:00:02Z 14025100 K1ABC 24 -0.3` has the time, the frequency in hertz, the call, the signal strength and the offset. Lines may end in LF, CR LF or CR. Blank lines and those that begin with `#` are skipped.
 - `list FILE` prints a spot file as such lines.
 
-An input of `-` is standard input. The exit code is 0 whether or not there are busts, 1 for a damaged file or a bad line, and 2 for a bad option or a file that can't be read or written.
+An input of `-` is standard input. The exit code is 0 whether or not there are busts, 1 for a damaged file or a bad line, and 2 for a bad option or a file that can't be read or written. A closed pipe, as after `| head`, ends it quietly with 141.
 
-The whole file is held in memory. On four cores, `find` took under two seconds and about 720 MB for a simulated contest of six million spots.
+The whole file is held in memory. On four cores, `find` took under two seconds and about 720 MB for a simulated contest of six million spots. It's slower when a busy call has many neighbours: a million spots of one call, with 767 similar calls in the file, took about ten seconds.
 
 ## The spot file
 It begins with `SKIMSPT1` and the number of spots, in 8 bytes. A record of 32 bytes follows for each spot, in any order. Numbers are little-endian.
@@ -53,7 +53,7 @@ The proofs cover every input, as long as memory doesn't run out.
 **The commands:**
 - `find` searches all the spots in the bytes that it read, with the settings that it was passed. If it succeeds, it has printed the table of just those busts. Reading the settings and laying out the table are only tested.
 - The reader of callsigns that `pack` uses accepts just those described above, in either case, and gives them in capitals. Picking the call out of its line is only tested.
-- `pack` writes nothing once a line has failed to parse, and only writes after finding that the output isn't its input file, whether that's named or redirected with `<`. Telling whether two files are one is only tested.
+- `pack` writes nothing once a line has failed to parse, and only writes after finding that the output isn't its input file, whether that's named or redirected with `<`. Telling whether two files are one is only tested, and the file behind a pipe isn't protected.
 
 ## What's only tested
 - Reading the command line. Each default is tested on both sides of its edge.
