@@ -89,6 +89,22 @@ test "a bad line is named, and the old file is kept" with scenarios {
   })
 }
 
+test "text with no spots is refused, and the old file is kept" with scenarios {
+  log = each("", "# 20 metres\r\n \t\n\n#2026-11-28T14:00:02Z 14025100 K1ABC 24 -0.3\n")
+  with_tool(() => {
+    expect run_command("pack - -o log.spots", input: log) == refusal(1, "the input has no spots")
+    expect run_command("list log.spots") == CommandResult { stdout: lines }
+  })
+}
+
+test "text with no spots makes no file" with scenarios {
+  with_tool(() => {
+    write_file("quiet.txt", "# nothing heard\n")
+    expect run_command("pack quiet.txt -o new.spots") == refusal(1, "the input has no spots")
+    expect run_command("list new.spots") == refusal(2, "\"new.spots\": no such file or folder")
+  })
+}
+
 test "pack doesn't overwrite its input" with scenarios {
   with_tool(() => {
     expect run_command("pack log.txt -o ./log.txt") == refusal(2, "--out would overwrite the input")

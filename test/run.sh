@@ -45,6 +45,15 @@ head -c 40 log.spots > short.spots
 expect_exit 1 "$PROGRAM" list short.spots
 expect_text err 'but 24 bytes follow'
 
+# Editing a file that list refuses doesn't wipe it.
+{ cat log.spots; printf x; } > damaged.spots
+cp damaged.spots edited.spots
+"$PROGRAM" list edited.spots 2> list_err | grep -v DL5XZ |
+  expect_exit 1 "$PROGRAM" pack - -o edited.spots
+expect_text list_err 'but 33 bytes follow'
+expect_text err 'no spots'
+cmp damaged.spots edited.spots
+
 expect_exit 2 "$PROGRAM" list missing
 expect_text err 'no such file or folder'
 
