@@ -35,6 +35,9 @@ Find is cli.Cli {
 
 Pack is cli.Cli { out as "-o --out" }
 
+// No command makes a spot file with no spots, since that could take the place of one that has some.
+claim before spot_file.encode(spots) { spots.size > 0 }
+
 type Refusal = bad_line(Int, spot_text.Problem) | out_is_input
 
 // Whether the system has said that this path doesn't lead to the input, however that arrives.
@@ -66,6 +69,10 @@ fn pack(lines: cli.FileOrDash, out: cli.File) {
   }
 
   claim never uses files except [files.read, io.save_or_print]
+
+  // Unless it has read a spot, it writes nothing and fails.
+  claim before io.save_or_print(_, _) { spot_text.parse returned _ }
+  claim if succeeds { spot_text.parse returned _ }
 
   if is_input(out.path(), lines) { fail Refusal.out_is_input }
 

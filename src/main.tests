@@ -50,6 +50,19 @@ table LineEnd | characters: Str {
   cr          | "\r"
 }
 
+// Gives pack the text by name and on standard input, for a file that exists and one that doesn't.
+fn expect_no_spots(text: Str) {
+  write_file("quiet.txt", text)
+  saved = read_file_bytes("log.spots")
+  for input in ["quiet.txt", "-"] {
+    for out in ["log.spots", "new.spots"] {
+      expect run_command("pack {input} -o {out}", input: text)
+        == refusal(1, "the input has no spots")
+      expect read_file_bytes("log.spots") == saved and read_file_bytes("new.spots") is none
+    }
+  }
+}
+
 test "every spot is packed and every line is counted, however the lines end" (
   layout: List<(LineKind, LineEnd)>,
 ) with scenarios {
@@ -72,8 +85,12 @@ test "every spot is packed and every line is counted, however the lines end" (
 
   with_tool(() => {
     for text in [log[..], log.trim_end()] {
-      expect run_command("pack - -o other", input: text) == CommandResult {}
-      expect run_command("list other") == CommandResult { stdout: listed }
+      if listed.is_empty() {
+        expect_no_spots(text)
+      } else {
+        expect run_command("pack - -o other", input: text) == CommandResult {}
+        expect run_command("list other") == CommandResult { stdout: listed }
+      }
     }
 
     expect run_command("pack - -o other", input: "{log}2026-11-28T14:00:05Z 7.1 K1A 4 0")
