@@ -3,7 +3,6 @@
 - **What is the offset?** SPEC.md only calls it small. It's taken to be the receiver's own tuning error in hertz. It's stored and listed, but it doesn't move a spot's frequency, and neither it nor the signal strength decides what's flagged.
 - **Is a call judged once, or wherever it was heard?** Each spot is judged in the windows around itself, and gets its own line. So a call can be a bust on one band and a real station on another.
 - **Are two swapped characters one edit?** They're taken to be two, since a decoder mishears characters and doesn't swap them. An edit changes, adds or drops one character.
-- **Should `pack` refuse text with no spots?** It saves an empty spot file, since a receiver may have heard nothing. But text has no count or end mark, so `pack` can't tell that it was cut short. If `list` fails in `list a.spots | … | pack - -o a.spots`, a.spots is emptied and `pack` exits with 0. Refusing would stop that, though not a log that's cut partway.
 - **Does `pack` have to round exactly?** It reads a number as a 64-bit float first. So one that's within about a part in 10^16 of halfway between two 16-bit floats counts as halfway, and 1.000488281250000000001 is stored as 1, not 1.001. That changes no bust, and exact rounding would need a decimal reader of its own.
 
 ## Rules that must always hold
@@ -13,6 +12,7 @@
 4. Reading a spot record and writing it back gives the same bytes.
 5. Every spot that has such a call nearby is reported, once.
 6. A spot file that's cut short is refused, and never read as a shorter log.
+7. When `pack` is given no spots, it fails and leaves its output as it was.
 
 ## Other rules
 - A window's edges are inside it, and a spot counts as one hearing of its own call.

@@ -14,10 +14,16 @@ That prints:
 
 ## Commands
 - `find FILE` counts the calls within `--hertz` above or below each spot, and within `--time` before or after it. It flags the spot if a call with one character changed, added or dropped was heard there at least `--ratio` times as often as the spot's own. The values above are the defaults. A ratio has to be more than 1, and may have two decimal places.
-- `pack LINES -o FILE` makes a spot file from text. A line such as `2026-11-28T14:00:02Z 14025100 K1ABC 24 -0.3` has the time, the frequency in hertz, the call, the signal strength and the offset. Lines may end in LF, CR LF or CR. Blank lines and those that begin with `#` are skipped.
+- `pack LINES -o FILE` makes a spot file from text. A line such as `2026-11-28T14:00:02Z 14025100 K1ABC 24 -0.3` has the time, the frequency in hertz, the call, the signal strength and the offset. Lines may end in LF, CR LF or CR. Blank lines and those that begin with `#` are skipped. Text with no spots is refused, and the output is left as it was.
 - `list FILE` prints a spot file as such lines.
 
-An input of `-` is standard input. The exit code is 0 whether or not there are busts, 1 for a damaged file or a bad line, and 2 for a bad option or a file that can't be read or written. A closed pipe, as after `| head`, ends it quietly with 141.
+To edit a spot file, list it, filter the lines and pack them again:
+
+    out/bustfinder list a.spots | grep -v DL5XZ | out/bustfinder pack - -o a.spots
+
+If `list` refuses the file, `pack` gets no spots and leaves it alone. But `pack` can't tell text that's cut short partway from a shorter log. If `list` or the filter is killed midway, `pack` may save just the spots that arrived, and exit with 0. To be safe from that, pack to a new name, and check that every command succeeded before you replace the old file.
+
+An input of `-` is standard input. The exit code is 0 whether or not there are busts, 1 for a damaged file, a bad line or text with no spots, and 2 for a bad option or a file that can't be read or written. A closed pipe, as after `| head`, ends it quietly with 141.
 
 The whole file is held in memory. On four cores, `find` took under two seconds and about 720 MB for a simulated contest of six million spots. It's slower when a busy call has many neighbours: a million spots of one call, with 767 similar calls in the file, took about ten seconds.
 
@@ -54,6 +60,7 @@ The proofs cover every input, as long as memory doesn't run out.
 - `find` searches all the spots in the bytes that it read, with the settings that it was passed. If it succeeds, it has printed the table of just those busts. Reading the settings and laying out the table are only tested.
 - The reader of callsigns that `pack` uses accepts just those described above, in either case, and gives them in capitals. Picking the call out of its line is only tested.
 - `pack` writes nothing once a line has failed to parse, and only writes after finding that the output isn't its input file, whether that's named or redirected with `<`. Telling whether two files are one is only tested, and the file behind a pipe isn't protected.
+- Unless a line has parsed as a spot, `pack` writes nothing and fails. The spot file that it makes has at least one spot.
 
 ## What's only tested
 - Reading the command line. Each default is tested on both sides of its edge.

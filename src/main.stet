@@ -38,7 +38,7 @@ Pack is cli.Cli { out as "-o --out" }
 // No command makes a spot file with no spots, since that could take the place of one that has some.
 claim before spot_file.encode(spots) { spots.size > 0 }
 
-type Refusal = bad_line(Int, spot_text.Problem) | out_is_input
+type Refusal = bad_line(Int, spot_text.Problem) | no_spots | out_is_input
 
 // Whether the system has said that this path doesn't lead to the input, however that arrives.
 spec fn is_known_apart(path: Path, lines: cli.FileOrDash) -> Bool {
@@ -86,6 +86,9 @@ fn pack(lines: cli.FileOrDash, out: cli.File) {
       spots.push(spot)
     }
   })
+
+  // An earlier command in a pipe may have failed, and the output may be the file that it read.
+  if spots.is_empty() { fail Refusal.no_spots }
 
   io.save_or_print(out.path(), add => add(spot_file.encode(spots)))
 }
@@ -144,6 +147,7 @@ fn main() -> u8 {
     return match failure {
       spot_file.Damaged(damage) => complain(1, "can't use this file: {damage}")
       Refusal(:bad_line(number, problem)) => complain(1, "line {number}: {problem.message}")
+      Refusal(:no_spots) => complain(1, "the input has no spots")
       Refusal(:out_is_input) => complain(2, "--out would overwrite the input")
       io.Error(e) => complain(2, "{e}")
     }

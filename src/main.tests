@@ -129,6 +129,23 @@ test "pack doesn't overwrite its input" with scenarios {
   })
 }
 
+test "an output that is the input is refused as that, even if it has no spots" with scenarios {
+  with_tool(() => {
+    write_file("quiet.txt", "# nothing heard\n")
+    expect run_command("pack quiet.txt -o quiet.txt")
+      == refusal(2, "--out would overwrite the input")
+  })
+}
+
+test "a spot file with a count of zero still opens" with scenarios {
+  file = "SKIMSPT1\0\0\0\0\0\0\0\0"
+  with_tool(() => {
+    expect run_command("list -", input: file) == CommandResult {}
+    expect run_command("find -", input: file)
+      == CommandResult { stderr: "0 suspected busts in 0 spots\n" }
+  })
+}
+
 test "whatever fails, pack leaves the old file or the new one" with scenarios {
   with_tool(() => {
     write_file("more.txt", lines + lines)
