@@ -13,6 +13,7 @@
 5. Every spot that has such a call nearby is reported, once.
 6. A spot file that's cut short is refused, and never read as a shorter log.
 7. When `pack` is given no spots, it fails and leaves its output as it was.
+8. `list` prints one line for each record, in the file's order, identical records too.
 
 ## Other rules
 - A window's edges are inside it, and a spot counts as one hearing of its own call.

@@ -15,7 +15,7 @@ That prints:
 ## Commands
 - `find FILE` counts the calls within `--hertz` above or below each spot, and within `--time` before or after it. It flags the spot if a call with one character changed, added or dropped was heard there at least `--ratio` times as often as the spot's own. The values above are the defaults. A ratio has to be more than 1, and may have two decimal places.
 - `pack LINES -o FILE` makes a spot file from text. A line such as `2026-11-28T14:00:02Z 14025100 K1ABC 24 -0.3` has the time, the frequency in hertz, the call, the signal strength and the offset. Lines may end in LF, CR LF or CR. Blank lines and those that begin with `#` are skipped. Text with no spots is refused, and the output is left as it was.
-- `list FILE` prints a spot file as such lines.
+- `list FILE` prints a spot file as such lines, one for each record, in the file's order.
 
 To edit a spot file, list it, filter the lines and pack them again:
 
@@ -58,6 +58,7 @@ The proofs cover every input, as long as memory doesn't run out.
 
 **The commands:**
 - `find` searches all the spots in the bytes that it read, with the settings that it was passed. If it succeeds, it has printed the table of just those busts. Reading the settings and laying out the table are only tested.
+- If `list` succeeds, it has printed the text of each record in the bytes that it read, followed by a line end, in the file's order and with nothing else. Identical records are each printed. What a record's text says, and that it's a single line, are only tested.
 - The reader of callsigns that `pack` uses accepts just those described above, in either case, and gives them in capitals. Picking the call out of its line is only tested.
 - `pack` writes nothing once a line has failed to parse, and only writes after finding that the output isn't its input file, whether that's named or redirected with `<`. Telling whether two files are one is only tested, and the file behind a pipe isn't protected.
 - Unless a line has parsed as a spot, `pack` writes nothing and fails. The spot file that it makes has at least one spot.

@@ -124,9 +124,22 @@ fn find(file: cli.FileOrDash, options: Find) {
   io.print_error("{found} in {spots.size.with_noun("spot", "spots")}")
 }
 
-fn list(file: cli.FileOrDash) {
-  spots = read_spots(file)
+spec fn listing(spots: [Spot]) -> [u8] { spots.flat_map(spot => "{spot_text.line(spot)}\n".bytes) }
+
+// This is apart from `list` because the proof of its loop needs the spots as a parameter.
+fn print_spots(spots: [Spot]) {
+  claim if succeeds { io.printed() == listing(spots) }
+
   io.with_stdout(add => for spot in spots { add("{spot_text.line(spot)}\n") })
+}
+
+fn list(file: cli.FileOrDash) {
+  // Each record gets its own line, in the file's order, even if it's the same as another.
+  claim if succeeds {
+    last read_spots(file) returned all and io.printed() == listing(all)
+  }
+
+  print_spots(read_spots(file))
 }
 
 fn run(command: Command) {

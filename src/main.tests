@@ -27,6 +27,33 @@ test "list prints what was packed" with scenarios {
   })
 }
 
+test "identical records are each packed and listed" with scenarios {
+  repeated = "2026-11-28T14:00:02Z 14025100 K1ABC 24 -0.3\n"
+  earlier = "2026-11-28T13:59:00Z 7011000 DL5XY 17 0\n"
+  log = each(repeated.repeat(2), "{repeated}{repeated}{earlier}{repeated}")
+  with_tool(() => {
+    write_file("repeats.txt", log)
+    expect run_command("pack repeats.txt -o a.spots") == CommandResult {}
+    expect run_command("list a.spots") == CommandResult { stdout: log }
+  })
+}
+
+// With so few spots, a generated file often repeats one, and is often out of order.
+table SampleSpot | line: Str {
+  strong         | "2026-11-28T14:00:02Z 14025100 K1ABC 24 -0.3"
+  weak           | "2026-11-28T14:00:02Z 14025100 K1ABC 3 -0.3"
+  earlier        | "2026-11-28T13:59:00Z 7011000 DL5XY 17 0"
+}
+
+test "list prints a line for each record, in the file's order" (records: List<SampleSpot>)
+    with scenarios {
+  file = spot_file.encode(records.map(record => spot_text.parse(record.line)))
+  stdout = records.map(record => "{record.line}\n").join("")
+  with_tool(() => {
+    expect run_command("list -", input: file) == CommandResult { stdout }
+  })
+}
+
 test "pack reads standard input, and skips comments and blank lines" with scenarios {
   with_tool(() => {
     expect run_command("pack - -o other", input: "# 20 metres\n \n{lines}") == CommandResult {}
