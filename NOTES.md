@@ -1,9 +1,6 @@
 # Notes
 ## Open questions
-- **What is the offset?** SPEC.md only calls it small. It's taken to be the receiver's own tuning error in hertz. It's stored and listed, but it doesn't move a spot's frequency, and neither it nor the signal strength decides what's flagged.
-- **Is a call judged once, or wherever it was heard?** Each spot is judged in the windows around itself, and gets its own line. So a call can be a bust on one band and a real station on another.
-- **Are two swapped characters one edit?** They're taken to be two, since a decoder mishears characters and doesn't swap them. An edit changes, adds or drops one character.
-- **Does `pack` have to round exactly?** It reads a number as a 64-bit float first. So one that's within about a part in 10^16 of halfway between two 16-bit floats counts as halfway, and 1.000488281250000000001 is stored as 1, not 1.001. That changes no bust, and exact rounding would need a decimal reader of its own.
+None.
 
 ## Rules that must always hold
 1. A call is only ever flagged in favour of a different call exactly one edit away, never itself.
@@ -16,10 +13,15 @@
 8. `list` prints one line for each record, in the file's order, identical records too.
 
 ## Other rules
+- The offset is the receiver's own tuning error in hertz. It's stored and listed, but it doesn't move a spot's frequency, and neither it nor the signal strength decides what's flagged.
+- Each spot is judged in the windows around itself, and gets its own line. So a call can be a bust on one band and a real station on another.
+- Two swapped characters are two edits.
 - A window's edges are inside it, and a spot counts as one hearing of its own call.
 - Identical records each count, since several receivers may report one call in the same second.
 - If several calls qualify, the one that was heard most is suggested, and a tie goes to the first in ASCII order. A suggested call may itself be flagged in favour of a third.
 - Busts are listed by time, then frequency, then call. With none, standard output is empty. The summary always goes to standard error.
 - `pack` takes calls in either case and stores capitals. It takes RFC 3339 times in whole seconds, from 1970 to early 2106. A leap second is stored as the second after it.
-- `pack` rounds a signal strength or an offset to the nearest 16-bit float (but see the open question), and refuses one beyond ±65504, an infinity or a NaN. Another program's file may hold those last two, and `find` and `list` accept it.
+- `pack` rounds a signal strength or an offset to the nearest 16-bit float, and refuses one beyond ±65504, an infinity or a NaN. Another program's file may hold those last two, and `find` and `list` accept it.
+- `pack` may round through a 64-bit float. So a number that's within about a part in 10^16 of halfway between two 16-bit floats may count as halfway, as 1.000488281250000000001 does, which is stored as 1 and not 1.001.
+- A spot file with a count of zero is valid, and `find` and `list` open it, though `pack` doesn't make one.
 - One bad line or record refuses the whole input. `pack` then leaves its output as it was, and it never overwrites an input that's named on the command line or redirected with `<`. It can't tell which file is behind a pipe, `<>` or an input that's been partly read.
