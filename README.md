@@ -61,7 +61,7 @@ The proofs cover every input, as long as memory doesn't run out.
 - If `list` succeeds, it has printed the text of each record in the bytes that it read, followed by a line end, in the file's order and with nothing else. Identical records are each printed. What a record's text says, and that it's a single line, are only tested.
 - The reader of callsigns that `pack` uses accepts just those described above, in either case, and gives them in capitals. Picking the call out of its line is only tested.
 - `pack` writes nothing once a line has failed to parse, and only writes after finding that the output isn't its input file, whether that's named or redirected with `<`. Telling whether two files are one is only tested, and the file behind a pipe isn't protected.
-- Unless a line has parsed as a spot, `pack` writes nothing and fails. The spot file that it makes has at least one spot.
+- Unless a line has parsed as a spot, `pack` writes nothing and fails. It always gives the writer at least one spot. That it saves just what the writer returns is only tested.
 
 ## What's only tested
 - Reading the command line. Each default is tested on both sides of its edge.
