@@ -7,10 +7,13 @@ None.
 2. The suggested call was heard within the frequency and time windows at least the ratio times as often as the flagged one.
 3. The counts are the ones that I'd get by counting each spot's neighbours one by one.
 4. Reading a spot record and writing it back gives the same bytes.
-5. Every spot that has such a call nearby is reported, once.
+5. A known call is never flagged or changed. Every other spot that has such a call nearby is reported, once.
 6. A spot file that's cut short is refused, and never read as a shorter log.
-7. When `pack` is given no spots, it fails and leaves its output as it was.
+7. When `pack` or `fix` is given no spots, it fails and leaves its output as it was.
 8. `list` prints one line for each record, in the file's order, identical records too.
+9. `fix` changes only the calls of the spots that it reports as `fixed`, each to the call that its row suggests. Every other byte of the file is kept.
+10. `fix` never changes a spot where there's a tie or a chain.
+11. `fix` saves all of its output or none, and never over its spot file or its list of known calls.
 
 ## Other rules
 - The offset is the receiver's own tuning error in hertz. It's stored and listed, but it doesn't move a spot's frequency, and neither it nor the signal strength decides what's flagged.
@@ -21,7 +24,10 @@ None.
 - If several calls qualify, the one that was heard most is suggested, and a tie goes to the first in ASCII order. A suggested call may itself be flagged in favour of a third.
 - Busts are listed by time, then frequency, then call. With none, standard output is empty. The summary always goes to standard error.
 - `pack` takes calls in either case and stores capitals. It takes RFC 3339 times in whole seconds, from 1970 to early 2106. A leap second is stored as the second after it.
-- `pack` rounds a signal strength or an offset to the nearest 16-bit float, and refuses one beyond ±65504, an infinity or a NaN. Another program's file may hold those last two, and `find` and `list` accept it.
+- `pack` rounds a signal strength or an offset to the nearest 16-bit float, and refuses one beyond ±65504, an infinity or a NaN. Another program's file may hold those last two, and `find`, `fix` and `list` accept it.
 - `pack` may round through a 64-bit float. So a number that's within about a part in 10^16 of halfway between two 16-bit floats may count as halfway, as 1.000488281250000000001 does, which is stored as 1 and not 1.001.
-- A spot file with a count of zero is valid, and `find` and `list` open it, though `pack` doesn't make one.
-- One bad line or record refuses the whole input. `pack` then leaves its output as it was, and it never overwrites an input that's named on the command line or redirected with `<`. It can't tell which file is behind a pipe, `<>` or an input that's been partly read.
+- A spot file with a count of zero is valid, and `find` and `list` open it, though `pack` doesn't make one and `fix` refuses one.
+- One bad line or record refuses the whole input. `pack` and `fix` then leave their output as it was, and they never overwrite an input that's named on the command line or redirected with `<`. They can't tell which file is behind a pipe, `<>` or an input that's been partly read.
+- A known call's spots still count, so it can be suggested, tie with another call or make a chain. Being known doesn't make it a better suggestion, and doesn't settle a tie.
+- A comment in a list of known calls needs a line of its own. `K1ABC # Bob` is a bad line.
+- `fix` judges every spot on the file as it was read. So running it again on its own output may find and fix more.
