@@ -61,6 +61,19 @@ fn is_input(path: Path, lines: cli.FileOrDash) -> Bool {
   io.stat(path) is some(file) and file.is_same_file(redirected)
 }
 
+// Passes on each line that isn't blank or a comment, with its number in the file.
+fn each_entry<E>(file: cli.FileOrDash, handle: fn(Int, [u8]) fails E) {
+  var line_number = 0
+  io.reader_or_stdin(file.path()).each_line(text => {
+    // each_line stops at LF or CR LF, but a lone CR ends a line too.
+    for line in text.split('\r') {
+      line_number += 1
+      if line.trim().is_empty() or line.trim().starts_with("#") { continue }
+      handle(line_number, line)
+    }
+  })
+}
+
 fn pack(lines: cli.FileOrDash, out: cli.File) {
   // Nothing is written after a bad line, or over the input.
   claim before io.save_or_print(_, _) { spot_text.parse never failed }
@@ -76,15 +89,10 @@ fn pack(lines: cli.FileOrDash, out: cli.File) {
 
   if is_input(out.path(), lines) { fail Refusal.out_is_input }
 
-  var spots = List<Spot>(), line_number = 0
-  io.reader_or_stdin(lines.path()).each_line(text => {
-    // each_line stops at LF or CR LF, but a lone CR ends a line too.
-    for line in text.split('\r') {
-      line_number += 1
-      if line.trim().is_empty() or line.trim().starts_with("#") { continue }
-      spot = spot_text.parse(line) catch problem { fail Refusal.bad_line(line_number, problem) }
-      spots.push(spot)
-    }
+  var spots = List<Spot>()
+  each_entry(lines, (line_number, line) => {
+    spot = spot_text.parse(line) catch problem { fail Refusal.bad_line(line_number, problem) }
+    spots.push(spot)
   })
 
   // An earlier command in a pipe may have failed, and the output may be the file that it read.
