@@ -58,15 +58,21 @@ pub spec fn is_best(bust: Bust, spots: [Spot], window: Window, ratio: Ratio) -> 
   }
 }
 
-// Returns a bust for each spot that has one, in order of time, then frequency, then call.
-pub fn find_busts(spots: [Spot], window: Window, ratio: Ratio) -> List<Bust> {
+// Returns a bust for each spot that has one, in order of time, then frequency, then call. The known
+// calls have none, though their spots count like any others.
+pub fn find_busts(spots: [Spot], window: Window, ratio: Ratio, known: Set<Call>) -> List<Bust> {
   claim every bust in result { is_justified(bust, spots, window, ratio) }
   claim every bust in result { is_best(bust, spots, window, ratio) }
+  claim every bust in result { not known.has(bust.spot.call) }
 
   // No bust is missed or repeated. Identical records are different spots, so each gets a bust.
   claim every spot: Spot {
     times_reported(result, spot)
-      == if is_suspect(spot, spots, window, ratio) { spots.count_of(spot) } else { 0 }
+      == if is_suspect(spot, spots, window, ratio) and not known.has(spot.call) {
+        spots.count_of(spot)
+      } else {
+        0
+      }
   }
 
   claim result.sorted(
@@ -78,7 +84,7 @@ pub fn find_busts(spots: [Spot], window: Window, ratio: Ratio) -> List<Bust> {
   claim never panics
   claim terminates
 
-  var busts = Search(spots, window, ratio).all_busts()
+  var busts = Search(spots, window, ratio, known).all_busts()
   busts.sort_by(bust => (bust.spot.time, bust.spot.hertz, bust.spot.call))
   busts
 }
@@ -116,6 +122,7 @@ type Search {
   spots: ProofOnly<List<Spot>>,
   window: Window,
   ratio: Ratio,
+  known: Set<Call>,
   stations: List<Station>,
   rivals: SimilarCalls,  // The stations that were heard often enough to be suggested.
 }
@@ -129,8 +136,9 @@ type Search {
     if station.track.spots.size * 100 >= @ratio.units { @rivals.has(station.call, id) }
   }
 
-fn Search.new(spots: [Spot], window: Window, ratio: Ratio) -> Search {
+fn Search.new(spots: [Spot], window: Window, ratio: Ratio, known: Set<Call>) -> Search {
   claim result.spots == spots and result.window == window and result.ratio == ratio
+  claim identical(result.known, known)
 
   stations = stations_in(spots)
   var rivals = SimilarCalls()
@@ -140,7 +148,7 @@ fn Search.new(spots: [Spot], window: Window, ratio: Ratio) -> Search {
     if outnumbers(station.track.spots.size, 1, ratio) { rivals.add(station.call, id) }
   }
 
-  Search { spots: proof_only(spots), window, ratio, stations, rivals }
+  Search { spots: proof_only(spots), window, ratio, known, stations, rivals }
 }
 
 fn Search.all_busts(self) -> List<Bust> {
@@ -159,6 +167,7 @@ fn Search.busts_of(self, station: Station) -> List<Bust> {
   claim every bust in result { @is_right(bust) }
   claim @reports_all(result, station.track.spots)
 
+  if @known.has(station.call) { return [] }
   verdicts = @verdicts(station)
   proof reports_follow_verdicts(self, verdicts, station.track.spots)
   verdicts.filter_map(bust => bust)

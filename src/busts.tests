@@ -1,4 +1,4 @@
-import ./samples { edit_distance, spot_of }
+import ./samples { calls, edit_distance, spot_of }
 
 const near = Window { hertz: 100, seconds: 60 }
 
@@ -6,8 +6,8 @@ fn repeated(count: Size, call: Str, hertz: u64 = 7000, time: u32 = 600) -> List<
   List.filled(count, spot_of(call, hertz, time))
 }
 
-fn verdicts(spots: [Spot], ratio: Ratio) -> List<Text> {
-  find_busts(spots, near, ratio)
+fn verdicts(spots: [Spot], ratio: Ratio, known: [Text] = []) -> List<Text> {
+  find_busts(spots, near, ratio, calls(known))
     .map(bust => "{bust.spot.call} {bust.heard} {bust.likely_call} {bust.likely_heard}")
 }
 
@@ -47,9 +47,20 @@ test "a suggested call may itself be flagged in favour of a third" {
   expect verdicts(spots, 2) == ["K1A 1 K1AB 2", "K1AB 2 K1ABC 4", "K1AB 2 K1ABC 4"]
 }
 
+test "a known call isn't flagged, but can still be suggested" {
+  spots = repeated(1, "K1A") + repeated(2, "K1AB") + repeated(4, "K1ABC")
+  expect verdicts(spots, 2, known: ["K1AB"]) == ["K1A 1 K1AB 2"]
+  expect verdicts(spots, 2, known: ["K1A", "W9XYZ"]) == ["K1AB 2 K1ABC 4", "K1AB 2 K1ABC 4"]
+}
+
+test "being known doesn't make a call a better suggestion" {
+  spots = repeated(1, "K1AB") + repeated(4, "K1ABC") + repeated(each(3, 4), "K1AC")
+  expect verdicts(spots, 3, known: ["K1AC"]) == ["K1AB 1 K1ABC 4"]
+}
+
 // Follows the spec's words, and uses none of the program's code.
-fn model(spots: [Spot], hertz: Int, seconds: Int, hundredths: Int) -> List<Bust> {
-  calls = Set.of(spots.map(spot => spot.call)).keys().sorted_by(call => "{call}")
+fn model(spots: [Spot], hertz: Int, seconds: Int, hundredths: Int, known: [Text]) -> List<Bust> {
+  all_calls = Set.of(spots.map(spot => spot.call)).keys().sorted_by(call => "{call}")
   var busts = List<Bust>()
   for spot in spots.sorted_by(each => (each.time, each.hertz, "{each.call}")) {
     nearby = spots.filter(
@@ -58,14 +69,14 @@ fn model(spots: [Spot], hertz: Int, seconds: Int, hundredths: Int) -> List<Bust>
     )
     heard = nearby.count(other => other.call == spot.call)
     var likely_call = spot.call, likely_heard = 0
-    for call in calls {
+    for call in all_calls {
       count = nearby.count(other => other.call == call)
       if count > likely_heard and edit_distance("{call}", "{spot.call}") == 1 {
         (likely_call, likely_heard) = (call, count)
       }
     }
 
-    if likely_heard * 100 >= heard * hundredths {
+    if likely_heard * 100 >= heard * hundredths and not known.has("{spot.call}") {
       busts.push(Bust { spot, heard, likely_call, likely_heard })
     }
   }
@@ -78,7 +89,13 @@ const sample_calls: List<Text> = ["K1AB", "K1AC", "K1A", "K1ABC", "K1BA", "W1AB"
 type Small = Int where 0 <= it < 6
 data Burst { call: Small, hertz: Small, time: Small, repeats: Small }
 
-test "matches a plain model" (bursts: List<Burst>, hertz: Small, seconds: Small, quarters: Small) {
+test "matches a plain model" (
+  bursts: List<Burst>,
+  hertz: Small,
+  seconds: Small,
+  quarters: Small,
+  listed: List<Small>,
+) {
   spots = bursts.flat_map(
     burst => repeated(
       burst.repeats + 1,
@@ -88,6 +105,9 @@ test "matches a plain model" (bursts: List<Burst>, hertz: Small, seconds: Small,
     )
   )
   hundredths = 125 + 25 * quarters
-  expect find_busts(spots, Window { hertz: u64(hertz), seconds }, Ratio.units(hundredths))
-    == model(spots, hertz, seconds, hundredths)
+  window = Window { hertz: u64(hertz), seconds }
+  for known in [List<Text>(), listed.map(at => sample_calls[at])] {
+    expect find_busts(spots, window, Ratio.units(hundredths), calls(known))
+      == model(spots, hertz, seconds, hundredths, known)
+  }
 }

@@ -3,11 +3,13 @@ part of busts
 
 spec fn Search.is_right(self, bust: Bust) -> Bool {
   opaque
-  is_justified(bust, @spots, @window, @ratio) and is_best(bust, @spots, @window, @ratio)
+  is_justified(bust, @spots, @window, @ratio)
+    and is_best(bust, @spots, @window, @ratio)
+    and not @known.has(bust.spot.call)
 }
 
 spec fn Search.busts_due(self, spot: Spot, copies: Int) -> Int {
-  if is_suspect(spot, @spots, @window, @ratio) { copies } else { 0 }
+  if is_suspect(spot, @spots, @window, @ratio) and not @known.has(spot.call) { copies } else { 0 }
 }
 
 // Whether there's one bust for each of these spots that's suspect, and no other.
@@ -81,6 +83,7 @@ proof fn groups_hold_every_copy(
 
 proof fn reports_follow_verdicts(search: Search, verdicts: [Bust?], spots: [Spot]) {
   require verdicts.size == spots.size
+  require every spot in spots { not search.known.has(spot.call) }
   require every at, verdict in verdicts {
     if verdict is some(bust) { bust.spot == spots[at] }
   }

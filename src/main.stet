@@ -3,6 +3,7 @@ import cli
 import io
 import system { Stdin }
 import ./busts { Ratio, find_busts }
+import ./callsign { Call }
 import ./report { bust_table }
 import ./spot { Spot }
 import ./spot_file
@@ -18,9 +19,10 @@ type Command =
   | list(file: cli.FileOrDash)         // print a spot file as lines of text
 
 data Find {
-  hertz: u64 = 500,      // how far to look above and below a spot's frequency
-  time: Duration = 10m,  // how far to look before and after it, such as 90s or 2h
-  ratio: Ratio = 5,      // how many times as often the other call has to be heard
+  hertz: u64 = 500,        // how far to look above and below a spot's frequency
+  time: Duration = 10m,    // how far to look before and after it, such as 90s or 2h
+  ratio: Ratio = 5,        // how many times as often the other call has to be heard
+  known: cli.FileOrDash?,  // a text file of real calls, one to a line, which are never flagged
 }
 
 data Pack {
@@ -30,7 +32,7 @@ data Pack {
 Options is cli.Cli { command as "COMMAND" }
 
 Find is cli.Cli {
-  hertz as "-f --hertz", time as "-t --time", ratio as "-r --ratio"
+  hertz as "-f --hertz", time as "-t --time", ratio as "-r --ratio", known as "-k --known LIST"
 }
 
 Pack is cli.Cli { out as "-o --out" }
@@ -38,7 +40,13 @@ Pack is cli.Cli { out as "-o --out" }
 // No command makes a spot file with no spots, since that could take the place of one that has some.
 claim before spot_file.encode(spots) { spots.size > 0 }
 
-type Refusal = bad_line(Int, spot_text.Problem) | no_spots | out_is_input
+type Refusal =
+  | bad_line(Int, spot_text.Problem)
+  | no_spots
+  | out_is_input
+  | bad_known_call(line_number: Int)
+  | no_known_calls
+  | stdin_twice
 
 // Whether the system has said that this path doesn't lead to the input, however that arrives.
 spec fn is_known_apart(path: Path, lines: cli.FileOrDash) -> Bool {
@@ -109,24 +117,45 @@ fn read_spots(file: cli.FileOrDash) -> List<Spot> {
   spot_file.decode(io.reader_or_stdin(file.path()).read_all())
 }
 
+const spaces_and_tabs = ascii_set(" \t")
+
+// Returns no calls if the operator gave no list.
+fn read_known(file: cli.FileOrDash, options: Find) -> Set<Call> {
+  claim if succeeds { result.is_empty() == (options.known is none) }
+
+  var known = Set<Call>()
+  listed = options.known else return known
+  if listed.path() is none and file.path() is none { fail Refusal.stdin_twice }
+  each_entry(listed, (line_number, line) => {
+    call =
+      Call.parse(line.trim_chars(spaces_and_tabs)) else fail Refusal.bad_known_call(line_number)
+    known.add(call)
+  })
+
+  if known.is_empty() { fail Refusal.no_known_calls }
+  known
+}
+
 fn find(file: cli.FileOrDash, options: Find) {
   // All of the file's spots are searched, with the operator's settings, and every bust is printed.
-  claim before find_busts(searched, within, times) {
+  claim before find_busts(searched, within, times, spared) {
     (last read_spots(file) returned all and searched == all)
+      and (last read_known(file, options) returned calls and identical(spared, calls))
       and within.hertz == options.hertz
       and within.seconds == options.time.seconds()
       and times == options.ratio
   }
 
   claim if succeeds {
-    any find_busts(_, _, _) returned all { io.printed() == bust_table(all).bytes }
+    any find_busts(_, _, _, _) returned all { io.printed() == bust_table(all).bytes }
   }
 
+  known = read_known(file, options)
   spots = read_spots(file)
 
   // Spots are a whole number of seconds apart, so dropping a fraction changes nothing.
   window = Window { hertz: options.hertz, seconds: options.time.seconds() }
-  busts = find_busts(spots, window, options.ratio)
+  busts = find_busts(spots, window, options.ratio, known)
   io.with_stdout(add => add(bust_table(busts)))
   found = busts.size.with_noun("suspected bust", "suspected busts")
   io.print_error("{found} in {spots.size.with_noun("spot", "spots")}")
@@ -170,6 +199,10 @@ fn main() -> u8 {
       Refusal(:bad_line(number, problem)) => complain(1, "line {number}: {problem.message}")
       Refusal(:no_spots) => complain(1, "the input has no spots")
       Refusal(:out_is_input) => complain(2, "--out would overwrite the input")
+      Refusal(:bad_known_call(number)) =>
+        complain(1, "--known: line {number}: {spot_text.Problem.bad_call.message}")
+      Refusal(:no_known_calls) => complain(1, "--known: the list has no calls")
+      Refusal(:stdin_twice) => complain(2, "the spot file and --known can't both be standard input")
       io.Error(e) => complain(2, "{e}")
     }
   }

@@ -326,3 +326,85 @@ test "a window below zero or a ratio of 1 or less is refused" with scenarios {
     expect run.exit_code == 2 and run.stdout == "" and run.stderr.contains(option.cut('=').0)
   })
 }
+
+// At a ratio of 2, this has a bust that's repeated, a bust of that bust, and a tie.
+const mixed_log = """
+  2026-11-28T14:03:00Z 21030000 DL5XZ 17 0
+  2026-11-28T14:00:02Z 14025100 K1ABC 24 -0.3
+  2026-11-28T14:00:05Z 14025200 K1ABD 4 -8
+  2026-11-28T14:00:05Z 14025200 K1ABD 4 -8
+  2026-11-28T14:00:03Z 14025000 K1ABC 18.5 12
+  2026-11-28T14:01:44Z 14025100 K1AXD 6.5 3
+  2026-11-28T14:00:09Z 14025100 K1ABC 15 0
+  2026-11-28T14:01:40Z 14025100 K1ABC 22 -0.3
+  2026-11-28T14:02:10Z 7011000 K1ABD 27 1.5
+  2026-11-28T14:03:01Z 21030300 DL5XY 20 0
+  2026-11-28T14:03:02Z 21030100 DL5X 3 0
+  2026-11-28T14:03:04Z 21030000 DL5XZ 12 -8
+  2026-11-28T14:03:05Z 21030300 DL5XY 19 0
+
+  """
+
+const known_list = "# real stations\r\n\r\n  k1abd\t\r\nW9XYZ\r\nK1ABD"
+
+// Adds `mixed_log`, packed in a.spots, and `known_list` in known.txt.
+fn with_mixed_log(scene: fn()) {
+  with_tool(() => {
+    write_file("known.txt", known_list)
+    expect run_command("pack - -o a.spots", input: mixed_log) == CommandResult {}
+    scene()
+  })
+}
+
+fn saved(path: Str) -> List<u8> { read_file_bytes(path) else panic("the file was saved") }
+
+test "find spares the known calls, and gives the other spots their usual rows" with scenarios {
+  stdout = """
+    TIME                     HERTZ  SIGNAL  CALL   HEARD  LIKELY  HEARD
+    2026-11-28T14:01:44Z  14025100     6.5  K1AXD      1  K1ABD       2
+    2026-11-28T14:03:02Z  21030100       3  DL5X       1  DL5XY       2
+
+    """
+  expected = CommandResult { stdout, stderr: "2 suspected busts in 13 spots\n" }
+  with_mixed_log(() => {
+    expect run_command("find a.spots -r 2 -k known.txt") == expected
+    expect run_command("find a.spots -r 2 --known -", input: known_list) == expected
+    expect run_command("find - -r 2 -k known.txt", input: saved("a.spots")) == expected
+  })
+}
+
+fn bad_known_call(line_number: Int) -> CommandResult {
+  refusal(1, "--known: line {line_number}: expected a call of 1 to 16 letters, digits and slashes")
+}
+
+test "every known call is read and every line is counted, however the lines end" with scenarios {
+  end = each(LineEnd.all).characters
+  calls = "# real\nk1axd\n \t\n\n\tDL5X \n #K1ABD\nK1AXD".replace("\n", end)
+  with_mixed_log(() => {
+    expect run_command("find a.spots -r 2 -k -", input: calls).stdout.lines()[1..]
+      == List.filled(2, "2026-11-28T14:00:05Z  14025200       4  K1ABD      2  K1ABC       4")
+    expect run_command("find a.spots -k -", input: "{calls}{end}?") == bad_known_call(8)
+  })
+}
+
+test "a line that isn't one valid call refuses the run" with scenarios {
+  line = each("K1ABC K1ABD", "K1ABC # Bob", "K1-ABC", "VP2E/W1ABCDEF/QRP", "K1ABC\0", "K1ÄBC")
+  with_mixed_log(() => {
+    expect run_command("find a.spots -r 2 -k -", input: "# real stations\nW9XYZ\n{line}\nK1ABC\n")
+      == bad_known_call(3)
+  })
+}
+
+test "a list that has no calls, is missing or shares standard input is refused" with scenarios {
+  with_mixed_log(() => {
+    for calls in ["", "# real stations\r\n \t\n\n#K1ABC"] {
+      expect run_command("find a.spots -k -", input: calls)
+        == refusal(1, "--known: the list has no calls")
+    }
+
+    expect run_command("find a.spots -k nothing")
+      == refusal(2, "\"nothing\": no such file or folder")
+    expect run_command("find - -k -", input: saved("a.spots"))
+      == refusal(2, "the spot file and --known can't both be standard input")
+  })
+}

@@ -5,6 +5,8 @@ import ./spot { Spot }
 
 pub fn call(text: Str) -> Call { Call.parse(text) else panic("a test's callsign is valid") }
 
+pub fn calls(texts: [Text]) -> Set<Call> { Set.of(texts.map(text => call(text))) }
+
 // The textbook's table of edit distances, one row at a time.
 pub fn edit_distance(a: Str, b: Str) -> Int {
   var above = List.filled_by(b.size + 1, j => Int(j))
