@@ -1,5 +1,5 @@
 // Decides which spots were probably misheard.
-part busts_proof
+part actions, busts_proof
 
 import parallel
 import ./callsign { Call, one_edit_apart }
@@ -84,9 +84,7 @@ pub fn find_busts(spots: [Spot], window: Window, ratio: Ratio, known: Set<Call>)
   claim never panics
   claim terminates
 
-  var busts = Search(spots, window, ratio, known).all_busts()
-  busts.sort_by(bust => (bust.spot.time, bust.spot.hertz, bust.spot.call))
-  busts
+  Search(spots, window, ratio, known).busts_in_order()
 }
 
 fn outnumbers(count: Size, other_count: Size, ratio: Ratio) -> Bool {
@@ -149,6 +147,12 @@ fn Search.new(spots: [Spot], window: Window, ratio: Ratio, known: Set<Call>) -> 
   }
 
   Search { spots: proof_only(spots), window, ratio, known, stations, rivals }
+}
+
+fn Search.busts_in_order(self) -> List<Bust> {
+  var busts = @all_busts()
+  busts.sort_by(bust => (bust.spot.time, bust.spot.hertz, bust.spot.call))
+  busts
 }
 
 fn Search.all_busts(self) -> List<Bust> {

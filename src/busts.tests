@@ -58,15 +58,57 @@ test "being known doesn't make a call a better suggestion" {
   expect verdicts(spots, 3, known: ["K1AC"]) == ["K1AB 1 K1ABC 4"]
 }
 
+// The actions for the spots of K1AB, at a ratio of 2.
+fn actions(others: [Spot], known: [Text] = []) -> List<Action> {
+  rule_on_busts(repeated(1, "K1AB") + others, near, 2, calls(known))
+    .filter(ruling => "{ruling.bust.spot.call}" == "K1AB")
+    .map(ruling => ruling.action)
+}
+
+test "it's a tie if another call that qualifies was heard just as often, known or not" {
+  known = each(List<Text>(), ["K1ABC"], ["W1AB"])
+  expect actions(repeated(4, "K1ABC") + repeated(4, "W1AB"), known) == [:tie]
+  expect actions(repeated(4, "K1ABC") + repeated(each(3, 5), "W1AB"), known) == [:fixed]
+}
+
+test "a call that's two edits from the spot's makes no tie" {
+  expect actions(repeated(4, "K1ABC") + repeated(4, each("K1BA", "K1ABCD"))) == [:fixed]
+}
+
+test "it's a chain if the suggested call is outnumbered by the ratio, unless it's known" {
+  spots = repeated(2, "K1ABC") + repeated(3, "K1ABCD")
+  expect actions(spots) == [:fixed]
+  expect actions(spots + repeated(1, "K1ABCD"), each(List<Text>(), ["K1ABCD"])) == [:chain]
+  expect actions(spots + repeated(1, "K1ABCD"), ["K1ABC"]) == [:fixed]
+}
+
+test "a tie comes before a chain" {
+  expect actions(repeated(2, "K1ABC") + repeated(2, "W1AB") + repeated(4, "K1ABCD")) == [:tie]
+}
+
+test "a chain is counted around the flagged spot, and not around the suggested call's" {
+  suggested = repeated(2, "K1ABC", hertz: 7100, time: 660)
+  expect actions(suggested + repeated(4, "K1ABCD", hertz: 6900, time: 540)) == [:chain]
+  expect actions(suggested + repeated(4, "K1ABCD", hertz: 7101)) == [:fixed]
+  expect actions(suggested + repeated(4, "K1ABCD", time: 661)) == [:fixed]
+
+  // K1ABC's spots outside the window don't save it.
+  expect actions(suggested + repeated(9, "K1ABC", time: 661) + repeated(4, "K1ABCD")) == [:chain]
+}
+
+fn spots_near(centre: Spot, spots: [Spot], hertz: Int, seconds: Int) -> List<Spot> {
+  spots.filter(
+    other => (Int(other.hertz) - Int(centre.hertz)).abs() <= hertz
+      and (Int(other.time) - Int(centre.time)).abs() <= seconds
+  )
+}
+
 // Follows the spec's words, and uses none of the program's code.
 fn model(spots: [Spot], hertz: Int, seconds: Int, hundredths: Int, known: [Text]) -> List<Bust> {
   all_calls = Set.of(spots.map(spot => spot.call)).keys().sorted_by(call => "{call}")
   var busts = List<Bust>()
   for spot in spots.sorted_by(each => (each.time, each.hertz, "{each.call}")) {
-    nearby = spots.filter(
-      other => (Int(other.hertz) - Int(spot.hertz)).abs() <= hertz
-        and (Int(other.time) - Int(spot.time)).abs() <= seconds
-    )
+    nearby = spots_near(spot, spots, hertz, seconds)
     heard = nearby.count(other => other.call == spot.call)
     var likely_call = spot.call, likely_heard = 0
     for call in all_calls {
@@ -82,6 +124,23 @@ fn model(spots: [Spot], hertz: Int, seconds: Int, hundredths: Int, known: [Text]
   }
 
   busts
+}
+
+// Follows the ticket's words for `fix`, given the spots in the window around the bust.
+fn model_action(bust: Bust, nearby: [Spot], hundredths: Int, known: [Text]) -> Action {
+  (flagged, suggested) = ("{bust.spot.call}", "{bust.likely_call}")
+  var counts = Map<Text, Int>()
+  for spot in nearby { counts.increment("{spot.call}") }
+  is_tied = counts.any(
+    (call, count) => call != suggested
+      and edit_distance(call, flagged) == 1
+      and count == bust.likely_heard
+  )
+  is_doubtful = counts.any(
+    (call, count) => edit_distance(call, suggested) == 1
+      and count * 100 >= bust.likely_heard * hundredths
+  )
+  if is_tied { :tie } else if is_doubtful and not known.has(suggested) { :chain } else { :fixed }
 }
 
 // A few calls in a small space, so that windows overlap and counts tie.
@@ -107,7 +166,12 @@ test "matches a plain model" (
   hundredths = 125 + 25 * quarters
   window = Window { hertz: u64(hertz), seconds }
   for known in [List<Text>(), listed.map(at => sample_calls[at])] {
-    expect find_busts(spots, window, Ratio.units(hundredths), calls(known))
-      == model(spots, hertz, seconds, hundredths, known)
+    busts = model(spots, hertz, seconds, hundredths, known)
+    expect find_busts(spots, window, Ratio.units(hundredths), calls(known)) == busts
+    expect rule_on_busts(spots, window, Ratio.units(hundredths), calls(known))
+      == busts.map(bust => {
+        nearby = spots_near(bust.spot, spots, hertz, seconds)
+        Ruling { bust, action: model_action(bust, nearby, hundredths, known) }
+      })
   }
 }

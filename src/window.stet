@@ -69,6 +69,15 @@ pub fn counts_around(track: Track, centres: Track, window: Window) -> List<Size>
   counts
 }
 
+// Counts the track's spots that are in the window around one centre.
+pub fn Track.count_around(self, centre: Spot, window: Window) -> Size {
+  claim result == @spots.count(spot => window.holds(centre, spot))
+
+  first = @slide(0, Int(centre.time) - window.seconds)
+  end = @slide(first, Int(centre.time) + window.seconds + 1)
+  @count_in_band(first, end, centre, window)
+}
+
 // Whether the spots before this position are just those from before this time.
 spec fn Track.splits_at(self, position: Int, time: Int) -> Bool {
   0 <= position <= @spots.size

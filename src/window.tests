@@ -34,4 +34,6 @@ test "sliding agrees with counting one by one" (
   centres = track_of(around.map(((f, t)) => (u64(f), u32(t))))
   window = Window { hertz, seconds }
   expect counts_around(track, centres, window) == plain_counts_around(track, centres, window)
+  expect centres.spots.map(centre => track.count_around(centre, window))
+    == plain_counts_around(track, centres, window)
 }
