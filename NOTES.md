@@ -31,3 +31,5 @@ None.
 - A known call's spots still count, so it can be suggested, tie with another call or make a chain. Being known doesn't make it a better suggestion, and doesn't settle a tie.
 - A comment in a list of known calls needs a line of its own. `K1ABC # Bob` is a bad line.
 - `fix` judges every spot on the file as it was read. So running it again on its own output may find and fix more.
+- `fix` prints its table after it has saved its output. So if the table can't be printed, the exit code isn't 0, but the output is already the new one.
+- `fix` writes to a pipe or a device as `pack` does. With `-o /dev/stdout`, any table follows the spots in the same stream, and the result isn't a valid spot file.

@@ -2,9 +2,10 @@
 import cli
 import io
 import system { Stdin }
-import ./busts { Ratio, find_busts }
+import ./busts { Ratio, Ruling, find_busts, rule_on_busts }
 import ./callsign { Call }
-import ./report { bust_table }
+import ./corrections { corrected, is_corrected }
+import ./report { bust_summary, bust_table, ruling_table }
 import ./spot { Spot }
 import ./spot_file
 import ./spot_text
@@ -14,9 +15,10 @@ import ./window { Window }
 data Options { command: Command }
 
 type Command =
-  | find(file: cli.FileOrDash, Find)   // print the suspected busts in a spot file
-  | pack(lines: cli.FileOrDash, Pack)  // make a spot file from lines of text
-  | list(file: cli.FileOrDash)         // print a spot file as lines of text
+  | find(file: cli.FileOrDash, Find)         // print the suspected busts in a spot file
+  | fix(file: cli.FileOrDash, Find, Output)  // write a spot file with its busts corrected
+  | pack(lines: cli.FileOrDash, Output)      // make a spot file from lines of text
+  | list(file: cli.FileOrDash)               // print a spot file as lines of text
 
 data Find {
   hertz: u64 = 500,        // how far to look above and below a spot's frequency
@@ -25,7 +27,10 @@ data Find {
   known: cli.FileOrDash?,  // a text file of real calls, one to a line, which are never flagged
 }
 
-data Pack {
+// Spots are a whole number of seconds apart, so dropping a fraction changes nothing.
+fn Find.window(self) -> Window { Window { hertz: @hertz, seconds: @time.seconds() } }
+
+data Output {
   out: cli.File,  // the spot file to write
 }
 
@@ -35,7 +40,7 @@ Find is cli.Cli {
   hertz as "-f --hertz", time as "-t --time", ratio as "-r --ratio", known as "-k --known LIST"
 }
 
-Pack is cli.Cli { out as "-o --out" }
+Output is cli.Cli { out as "-o --out" }
 
 // No command makes a spot file with no spots, since that could take the place of one that has some.
 claim before spot_file.encode(spots) { spots.size > 0 }
@@ -82,6 +87,10 @@ fn each_entry<E>(file: cli.FileOrDash, handle: fn(Int, [u8]) fails E) {
   })
 }
 
+fn save_spots(out: cli.File, spots: [Spot]) {
+  io.save_or_print(out.path(), add => add(spot_file.encode(spots)))
+}
+
 fn pack(lines: cli.FileOrDash, out: cli.File) {
   // Nothing is written after a bad line, or over the input.
   claim before io.save_or_print(_, _) { spot_text.parse never failed }
@@ -106,7 +115,7 @@ fn pack(lines: cli.FileOrDash, out: cli.File) {
   // An earlier command in a pipe may have failed, and the output may be the file that it read.
   if spots.is_empty() { fail Refusal.no_spots }
 
-  io.save_or_print(out.path(), add => add(spot_file.encode(spots)))
+  save_spots(out, spots)
 }
 
 fn read_spots(file: cli.FileOrDash) -> List<Spot> {
@@ -152,13 +161,58 @@ fn find(file: cli.FileOrDash, options: Find) {
 
   known = read_known(file, options)
   spots = read_spots(file)
-
-  // Spots are a whole number of seconds apart, so dropping a fraction changes nothing.
-  window = Window { hertz: options.hertz, seconds: options.time.seconds() }
-  busts = find_busts(spots, window, options.ratio, known)
+  busts = find_busts(spots, options.window(), options.ratio, known)
   io.with_stdout(add => add(bust_table(busts)))
-  found = busts.size.with_noun("suspected bust", "suspected busts")
-  io.print_error("{found} in {spots.size.with_noun("spot", "spots")}")
+  io.print_error(bust_summary(busts.size, spots.size))
+}
+
+fn print_rulings(rulings: [Ruling]) {
+  claim if succeeds { io.printed() == ruling_table(rulings).bytes }
+
+  io.with_stdout(add => add(ruling_table(rulings)))
+}
+
+fn fix(file: cli.FileOrDash, options: Find, out: cli.File) {
+  // It searches what `find` would, with the same settings.
+  claim before rule_on_busts(searched, within, times, spared) {
+    (last read_spots(file) returned all and searched == all)
+      and (last read_known(file, options) returned calls and identical(spared, calls))
+      and within.hertz == options.hertz
+      and within.seconds == options.time.seconds()
+      and times == options.ratio
+  }
+
+  // It writes just the output, which is neither of its inputs.
+  claim never uses files except [files.read, io.save_or_print]
+  claim before io.save_or_print(path, _) {
+    path == out.path()
+      and is_known_apart(out.path(), file)
+      and if options.known is some(listed) { is_known_apart(out.path(), listed) }
+  }
+
+  // It saves the spots with the rulings carried out, and only then prints those same rulings.
+  claim rule_on_busts.calls.size <= 1
+  claim before save_spots(_, after) {
+    last rule_on_busts(searched, _, _, _) returned all and is_corrected(after, searched, all)
+  }
+
+  claim before print_rulings(shown) {
+    (save_spots returned _) and (last rule_on_busts returned all and shown == all)
+  }
+
+  claim if succeeds { print_rulings returned _ }
+
+  if is_input(out.path(), file) { fail Refusal.out_is_input }
+  if options.known is some(listed) and is_input(out.path(), listed) { fail Refusal.out_is_input }
+  known = read_known(file, options)
+  spots = read_spots(file)
+  if spots.is_empty() { fail Refusal.no_spots }
+
+  rulings = rule_on_busts(spots, options.window(), options.ratio, known)
+  save_spots(out, corrected(spots, rulings))
+  print_rulings(rulings)
+  fixed_count = rulings.count(ruling => ruling.action is :fixed)
+  io.print_error("fixed {fixed_count.with_commas()} of {bust_summary(rulings.size, spots.size)}")
 }
 
 spec fn listing(spots: [Spot]) -> [u8] { spots.flat_map(spot => "{spot_text.line(spot)}\n".bytes) }
@@ -182,7 +236,8 @@ fn list(file: cli.FileOrDash) {
 fn run(command: Command) {
   match command {
     :find(file, options) => find(file, options)
-    :pack(lines, options) => pack(lines, options.out)
+    :fix(file, options, output) => fix(file, options, output.out)
+    :pack(lines, output) => pack(lines, output.out)
     :list(file) => list(file)
   }
 }

@@ -408,3 +408,167 @@ test "a list that has no calls, is missing or shares standard input is refused" 
       == refusal(2, "the spot file and --known can't both be standard input")
   })
 }
+
+test "fix corrects the busts that have no tie or chain, and says which" with scenarios {
+  stdout = """
+    TIME                     HERTZ  SIGNAL  CALL   HEARD  LIKELY  HEARD  ACTION
+    2026-11-28T14:00:05Z  14025200       4  K1ABD      2  K1ABC       4  fixed
+    2026-11-28T14:00:05Z  14025200       4  K1ABD      2  K1ABC       4  fixed
+    2026-11-28T14:01:44Z  14025100     6.5  K1AXD      1  K1ABD       2  chain
+    2026-11-28T14:03:02Z  21030100       3  DL5X       1  DL5XY       2  tie
+
+    """
+  input = each("a.spots", "-")
+  with_mixed_log(() => {
+    expect run_command("fix {input} -r 2 -o b.spots", input: saved("a.spots"))
+      == CommandResult { stdout, stderr: "fixed 2 of 4 suspected busts in 13 spots\n" }
+    expect run_command("list b.spots").stdout == mixed_log.replace("K1ABD 4", "K1ABC 4")
+    expect run_command("list a.spots").stdout == mixed_log
+  })
+}
+
+test "fix spares a known call, and trusts it as a suggestion" with scenarios {
+  stdout = """
+    TIME                     HERTZ  SIGNAL  CALL   HEARD  LIKELY  HEARD  ACTION
+    2026-11-28T14:01:44Z  14025100     6.5  K1AXD      1  K1ABD       2  fixed
+    2026-11-28T14:03:02Z  21030100       3  DL5X       1  DL5XY       2  tie
+
+    """
+  calls = each("known.txt", "-")
+  with_mixed_log(() => {
+    write_file("b.spots", "an older file")
+    expect run_command("fix a.spots -r 2 --known {calls} -o b.spots", input: known_list)
+      == CommandResult { stdout, stderr: "fixed 1 of 2 suspected busts in 13 spots\n" }
+    expect run_command("list b.spots").stdout == mixed_log.replace("K1AXD", "K1ABD")
+  })
+}
+
+test "with nothing to fix, the output is an exact copy" with scenarios {
+  with_mixed_log(() => {
+    expect run_command("fix a.spots -o b.spots")
+      == CommandResult { stderr: "fixed 0 of 0 suspected busts in 13 spots\n" }
+    expect saved("b.spots") == saved("a.spots")
+
+    tied = run_command("fix a.spots -r 2 -k - -o c.spots", input: "K1ABD\nK1AXD")
+    expect tied.exit_code == 0 and tied.stderr == "fixed 0 of 1 suspected bust in 13 spots\n"
+    expect saved("c.spots") == saved("a.spots")
+  })
+}
+
+test "fix's summary writes large numbers as find's does" with scenarios {
+  with_tool(() => {
+    expect summary(1000, 5000, "14:00:00Z 7000000") == "1,000 suspected busts in 6,000 spots\n"
+    expect run_command("fix rivals.spots -o b.spots").stderr
+      == "fixed 1,000 of 1,000 suspected busts in 6,000 spots\n"
+  })
+}
+
+test "fix flags what find does, with each of find's options" with scenarios {
+  options = each("", "--hertz 199", "--time 95s", "--ratio 1.5", "-f 99999999 -t 9h -r 3")
+  with_contest(() => {
+    found = run_command("find contest.spots {options}")
+    fixed = run_command("fix contest.spots {options} -o b.spots")
+    expect fixed.stdout.lines().map(row => Text(row.cut_last(' ').0.trim_end()))
+      == found.stdout.lines().map(row => Text(row))
+    expect fixed.exit_code == 0 and fixed.stderr.ends_with(" of {found.stderr}")
+  })
+}
+
+type CallNumber = Int where 0 <= it < 4
+const similar_calls: List<Text> = ["K1A", "K1AB", "K1AC", "K1ABC"]
+
+// Each record's frequency is its position, so a row of the table says which record it's about.
+test "fix changes the calls that it reports as fixed, and no other byte" (
+  records: List<(CallNumber, u32)>,
+) with scenarios {
+  if records.is_empty() { return }
+  var file = copy "SKIMSPT1".bytes
+  file.put_le64(u64(records.size))
+  for at, (number, signal_and_offset) in records {
+    file.extend(similar_calls[number].pad_end(16, '\0'))
+    file.put_le64(u64(at))
+    file.put_le32(600)
+    file.put_le32(signal_and_offset)
+  }
+
+  with_tool(() => {
+    run = run_command("fix - --hertz 4 --ratio 1.5 -o b.spots", input: file)
+    var expected = copy file
+    for row in run.stdout.lines() {
+      [_, hertz, _, _, _, likely_call, _, "fixed"] = row.words().list() else continue
+      start = 16 + 32 * (hertz.to_int() else panic("a frequency is a number"))
+      expected[start..start + 16].copy_from(likely_call.pad_end(16, '\0').bytes)
+    }
+
+    expect run.exit_code == 0 and saved("b.spots") == expected
+  })
+}
+
+// Runs fix for an output that exists and one that doesn't, and expects both to be left alone.
+fn expect_fix_refused(arguments: Str, expected: CommandResult, input: [u8] = []) {
+  before = saved("log.spots")
+  for out in ["log.spots", "new.spots"] {
+    expect run_command("fix {arguments} -o {out}", input) == expected
+    expect saved("log.spots") == before and read_file_bytes("new.spots") is none
+  }
+}
+
+test "fix writes nothing if its spot file is damaged, empty or missing" with scenarios {
+  with_mixed_log(() => {
+    var file = saved("a.spots")
+    file[file.size - 32] = '?'
+    expect_fix_refused(
+      "- -r 2",
+      refusal(1, "can't use this file: spot 13 doesn't have a valid callsign"),
+      file,
+    )
+    expect_fix_refused("-", refusal(1, "the input has no spots"), "SKIMSPT1\0\0\0\0\0\0\0\0")
+    expect_fix_refused("nothing", refusal(2, "\"nothing\": no such file or folder"))
+  })
+}
+
+test "fix writes nothing if it can't use the list of known calls" with scenarios {
+  with_mixed_log(() => {
+    expect_fix_refused(
+      "a.spots -r 2 --known -",
+      bad_known_call(3),
+      "# real stations\nW9XYZ\nK1ABC K1ABD\n",
+    )
+    expect_fix_refused("a.spots -k -", refusal(1, "--known: the list has no calls"), "# none\n")
+    expect_fix_refused("a.spots -k nothing", refusal(2, "\"nothing\": no such file or folder"))
+    expect_fix_refused(
+      "- -k -",
+      refusal(2, "the spot file and --known can't both be standard input"),
+      saved("a.spots"),
+    )
+  })
+}
+
+test "fix prints no table for a bad option, or an output that it can't write" with scenarios {
+  (options, culprit) = each(
+    ("", "--out"),
+    ("-o -", "--out"),
+    ("-o b.spots -r 1", "--ratio"),
+    ("-o nowhere/b.spots", "nowhere"),
+  )
+  with_mixed_log(() => {
+    run = run_command("fix a.spots -r 2 {options}")
+    expect run.exit_code == 2 and run.stdout == "" and run.stderr.contains(culprit)
+    expect read_file_bytes("b.spots") is none
+  })
+}
+
+test "fix doesn't overwrite either of its inputs" with scenarios {
+  out = each("a.spots", "./a.spots", "known.txt", "./known.txt")
+  with_mixed_log(() => {
+    expect run_command("fix a.spots -r 2 -k known.txt -o {out}")
+      == refusal(2, "--out would overwrite the input")
+    expect run_command("list a.spots").stdout == mixed_log and read_file("known.txt") == known_list
+  })
+}
+
+test "whatever fails, fix leaves the old file or the new one" with scenarios {
+  with_mixed_log(() => {
+    check_all_or_nothing("fix a.spots -r 2 -k known.txt -o log.spots", reads: ["list log.spots"])
+  })
+}

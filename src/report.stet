@@ -1,6 +1,6 @@
-// The table of suspected busts that `find` prints.
+// The tables of suspected busts that `find` and `fix` print, and their summary.
 import unicode { Align }
-import ./busts { Bust }
+import ./busts { Bust, Ruling }
 import ./spot_text { half_text, time_text }
 
 table Column   | title: Str | align: Align {
@@ -25,10 +25,27 @@ fn Column.cell(self, bust: Bust) -> Text {
   }
 }
 
+fn titles() -> List<Text> { Column.all.map(column => Text(column.title)) }
+
+fn cells(bust: Bust) -> List<Text> { Column.all.map(column => column.cell(bust)) }
+
 // Returns nothing, not even the titles, if there are no busts.
 pub fn bust_table(busts: [Bust]) -> Text {
   if busts.is_empty() { return "" }
-  var rows: List<List<Text>> = [Column.all.map(column => Text(column.title))]
-  for bust in busts { rows.push(Column.all.map(column => column.cell(bust))) }
+  var rows: List<List<Text>> = [titles()]
+  for bust in busts { rows.push(cells(bust)) }
   unicode.format_table(rows, Column.all.map(column => column.align))
+}
+
+// The same table with one more column, which is aligned left since it's given no alignment.
+pub fn ruling_table(rulings: [Ruling]) -> Text {
+  if rulings.is_empty() { return "" }
+  var rows: List<List<Text>> = [titles() + ["ACTION"]]
+  for ruling in rulings { rows.push(cells(ruling.bust) + [Text(ruling.action.name)]) }
+  unicode.format_table(rows, Column.all.map(column => column.align))
+}
+
+pub fn bust_summary(bust_count: Size, spot_count: Size) -> Text {
+  found = bust_count.with_noun("suspected bust", "suspected busts")
+  "{found} in {spot_count.with_noun("spot", "spots")}"
 }

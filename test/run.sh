@@ -54,6 +54,29 @@ expect_text list_err 'but 33 bytes follow'
 expect_text err 'no spots'
 cmp damaged.spots edited.spots
 
+# fix spares both of its inputs, however they arrive and whatever the output calls them.
+echo K1ABC > known.txt
+for victim in log.spots known.txt; do
+  cp "$victim" original
+  ln -sf "$victim" soft_link
+  ln -f "$victim" hard_link
+  for input in "$victim" /dev/stdin -; do
+    if [ "$victim" = log.spots ]; then set -- "$input" -k known.txt; else set -- log.spots -k "$input"; fi
+    for output in "$victim" soft_link hard_link; do
+      expect_exit 2 "$PROGRAM" fix "$@" -o "$output" < "$victim"
+      expect_text err 'would overwrite the input'
+      cmp /dev/null out
+      cmp original "$output"
+    done
+  done
+done
+
+# Either can still be redirected when the output is another file.
+expect_exit 0 "$PROGRAM" fix - -k known.txt -o fixed.spots < log.spots
+expect_exit 0 "$PROGRAM" fix log.spots -k - -o fixed.spots < known.txt
+expect_text err 'fixed 0 of 0 suspected busts in 1 spot'
+cmp log.spots fixed.spots
+
 expect_exit 2 "$PROGRAM" list missing
 expect_text err 'no such file or folder'
 
