@@ -57,37 +57,55 @@ pub fn rule_on_busts(
   claim terminates
 
   search = Search(spots, window, ratio, known)
-  parallel.map(search.busts_in_order(), bust => Ruling { bust, action: search.action(bust) })
+  busts = search.busts_in_order()
+  neighbours = search.neighbours_for(busts)
+  parallel.map(busts, bust => Ruling { bust, action: search.action(bust, neighbours) })
 }
 
-fn Search.action(self, bust: Bust) -> Action {
+// A station that's one edit from some call. No window holds more than `limit` of its spots, which
+// rules out most of a busy call's neighbours without a count.
+data Neighbour { id: Size, limit: Size }
+
+// Looks up each flagged or suggested call just once, since a busy one may be in most of the busts.
+fn Search.neighbours_for(self, busts: [Bust]) -> Map<Call, List<Neighbour>> {
+  limits = parallel.map(@stations, station => station.track.count_limit(@window))
+  var neighbours = Map<Call, List<Neighbour>>()
+  for bust in busts {
+    for call in [bust.spot.call, bust.likely_call] {
+      if not neighbours.has(call) { neighbours[call] = @neighbours_of(call, limits) }
+    }
+  }
+
+  neighbours
+}
+
+fn Search.neighbours_of(self, call: Call, limits: [Size]) -> List<Neighbour> {
+  @rivals.candidates(call)
+    .filter(id => @stations[id].call.is_one_edit_from(call))
+    .map(id => Neighbour { id, limit: limits[id] })
+}
+
+fn Search.action(self, bust: Bust, neighbours: Map<Call, List<Neighbour>>) -> Action {
   proved require is_justified(bust, @spots, @window, @ratio)
   claim result == action_due(bust, @spots, @window, @ratio, @known)
 
-  if @has_tie(bust) { return :tie }
-  if not @known.has(bust.likely_call) and @outnumbers_suggestion(bust) { return :chain }
+  if neighbours[bust.spot.call].any(other => @ties(other, bust)) { return :tie }
+  if @known.has(bust.likely_call) { return :fixed }
+  if neighbours[bust.likely_call].any(other => @outdoes(other, bust)) { return :chain }
   :fixed
 }
 
-fn Search.has_tie(self, bust: Bust) -> Bool {
-  proved require is_justified(bust, @spots, @window, @ratio)
-  claim result == is_tie(bust, @spots, @window, @ratio)
-
-  @rivals.candidates(bust.spot.call).any(id => {
-    rival = @stations[id]
-    rival.call != bust.likely_call
-      and rival.call.is_one_edit_from(bust.spot.call)
-      and rival.track.count_around(bust.spot, @window) == bust.likely_heard
-  })
+fn Search.ties(self, other: Neighbour, bust: Bust) -> Bool {
+  other.limit >= bust.likely_heard
+    and @stations[other.id].call != bust.likely_call
+    and @heard_around(other, bust) == bust.likely_heard
 }
 
-fn Search.outnumbers_suggestion(self, bust: Bust) -> Bool {
-  proved require is_justified(bust, @spots, @window, @ratio)
-  claim result == is_outnumbered(bust, @spots, @window, @ratio)
+fn Search.outdoes(self, other: Neighbour, bust: Bust) -> Bool {
+  outnumbers(other.limit, bust.likely_heard, @ratio)
+    and outnumbers(@heard_around(other, bust), bust.likely_heard, @ratio)
+}
 
-  @rivals.candidates(bust.likely_call).any(id => {
-    rival = @stations[id]
-    rival.call.is_one_edit_from(bust.likely_call)
-      and outnumbers(rival.track.count_around(bust.spot, @window), bust.likely_heard, @ratio)
-  })
+fn Search.heard_around(self, other: Neighbour, bust: Bust) -> Size {
+  @stations[other.id].track.count_around(bust.spot, @window)
 }

@@ -78,6 +78,19 @@ pub fn Track.count_around(self, centre: Spot, window: Window) -> Size {
   @count_in_band(first, end, centre, window)
 }
 
+// A number that no count around any centre exceeds. Whatever spots a window holds, one that's twice
+// as wide around any of them holds them all.
+pub fn Track.count_limit(self, window: Window) -> Size {
+  claim every centre: Spot { @spots.count(spot => window.holds(centre, spot)) <= result }
+
+  counts_around(self, self, window.doubled()).max() else 0
+}
+
+// It needn't grow past the furthest that two spots can be apart.
+fn Window.doubled(self) -> Window {
+  Window { hertz: @hertz.saturating_mul(2), seconds: min(2 * @seconds, Int(u32.max_value())) }
+}
+
 // Whether the spots before this position are just those from before this time.
 spec fn Track.splits_at(self, position: Int, time: Int) -> Bool {
   0 <= position <= @spots.size

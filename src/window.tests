@@ -24,6 +24,12 @@ test "a window may run past the lowest and highest frequencies and times" {
   expect counts_around(track, track, Window { hertz: u64.max_value(), seconds: 1 << 40 }) == [2, 2]
 }
 
+test "a count's limit allows for opposite corners, but not for spots that are further apart" {
+  track = track_of([(6900, 540), (7100, 660), (7301, 660), (7100, 781)])
+  expect track.count_limit(Window { hertz: 100, seconds: 60 }) == 2
+  expect track.count_limit(Window { hertz: u64.max_value(), seconds: 1 << 56 }) == 4
+}
+
 test "sliding agrees with counting one by one" (
   heard: List<(u8, u8)>,
   around: List<(u8, u8)>,
@@ -36,4 +42,6 @@ test "sliding agrees with counting one by one" (
   expect counts_around(track, centres, window) == plain_counts_around(track, centres, window)
   expect centres.spots.map(centre => track.count_around(centre, window))
     == plain_counts_around(track, centres, window)
+  expect plain_counts_around(track, centres, window)
+    .all(count => count <= track.count_limit(window))
 }

@@ -9,6 +9,15 @@ expect_busts() {
   sort expected | diff - found
 }
 
+# Expects these counts in the summary of `fix`, and lists its output in the file `fixed.txt`.
+expect_fixed() {
+  counts=$1
+  shift
+  "$PROGRAM" fix "$@" -o fixed.spots > table 2> summary
+  echo "fixed $counts spots" | diff - summary
+  "$PROGRAM" list fixed.spots > fixed.txt
+}
+
 # A contest of 20,000 stations, with the latest first. Each is heard 49 times in eight minutes, and
 # once more with an E on the end. Stations with similar calls are at least a kilohertz apart.
 awk 'BEGIN {
@@ -24,6 +33,14 @@ awk 'BEGIN {
 "$PROGRAM" list contest.spots | cmp - contest.txt
 expect_busts contest.spots
 
+# Of 50,000 known calls, 10,000 are busts that have to stay. The other 10,000 busts lose their E.
+awk 'BEGIN {
+  for (station = 0; station < 40000; station++) printf "k%da\n", station
+  for (station = 0; station < 20000; station += 2) printf "K%dAE\n", station
+}' > known.txt
+expect_fixed '10,000 of 10,000 suspected busts in 1,000,000' contest.spots --known known.txt
+sed 's/\([13579]A\)E /\1 /' contest.txt | cmp - fixed.txt
+
 # Every spot in one time window, which would take minutes if each spot scanned it. There are two
 # frequencies, and one spot in a thousand on each is misheard.
 awk 'BEGIN {
@@ -35,3 +52,5 @@ awk 'BEGIN {
   }
 }' | "$PROGRAM" pack - -o crowd.spots
 expect_busts crowd.spots
+expect_fixed '1,000 of 1,000 suspected busts in 1,000,000' crowd.spots
+"$PROGRAM" list crowd.spots | sed s/K1ABD/K1ABC/ | cmp - fixed.txt

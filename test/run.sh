@@ -61,7 +61,10 @@ for victim in log.spots known.txt; do
   ln -sf "$victim" soft_link
   ln -f "$victim" hard_link
   for input in "$victim" /dev/stdin -; do
-    if [ "$victim" = log.spots ]; then set -- "$input" -k known.txt; else set -- log.spots -k "$input"; fi
+    case $victim in
+      log.spots) set -- "$input" -k known.txt ;;
+      known.txt) set -- log.spots -k "$input" ;;
+    esac
     for output in "$victim" soft_link hard_link; do
       expect_exit 2 "$PROGRAM" fix "$@" -o "$output" < "$victim"
       expect_text err 'would overwrite the input'
