@@ -68,44 +68,97 @@ data Neighbour { id: Size, limit: Size }
 
 // Looks up each flagged or suggested call just once, since a busy one may be in most of the busts.
 fn Search.neighbours_for(self, busts: [Bust]) -> Map<Call, List<Neighbour>> {
-  limits = parallel.map(@stations, station => station.track.count_limit(@window))
-  var neighbours = Map<Call, List<Neighbour>>()
+  claim every bust in busts {
+    @covers(result, bust.spot.call) and @covers(result, bust.likely_call)
+  }
+
+  limits = parallel.map(@stations, station => @limit_of(station))
+  var calls = Set<Call>()
   for bust in busts {
-    for call in [bust.spot.call, bust.likely_call] {
-      if not neighbours.has(call) { neighbours[call] = @neighbours_of(call, limits) }
+    calls.add(bust.spot.call)
+    calls.add(bust.likely_call)
+  }
+
+  prove every bust in busts { calls.has(bust.spot.call) and calls.has(bust.likely_call) }
+  var neighbours = Map<Call, List<Neighbour>>()
+  for call in calls {
+    invariant every done in calls {
+      if not _rest.has(done) { @covers(neighbours, done) }
     }
+
+    neighbours[call] = @neighbours_of(call, limits)
   }
 
   neighbours
 }
 
+fn Search.limit_of(self, station: Station) -> Size {
+  proved require station.is_from(@spots)
+  claim every centre: Spot { times_heard(@spots, station.call, centre, @window) <= result } by {
+    track_has_every_hearing(@spots, station, centre, @window)
+  }
+
+  station.track.count_limit(@window)
+}
+
 fn Search.neighbours_of(self, call: Call, limits: [Size]) -> List<Neighbour> {
-  @rivals.candidates(call)
-    .filter(id => @stations[id].call.is_one_edit_from(call))
-    .map(id => Neighbour { id, limit: limits[id] })
+  proved require limits.size == @stations.size
+  proved require every id, station in @stations { @is_limit(limits[id], station.call) }
+  claim @are_neighbours(result, call)
+
+  ids = @rivals.candidates(call).filter(id => @stations[id].call.is_one_edit_from(call))
+  prove every id, station in @stations {
+    if @rivals.has(station.call, id)
+        and one_edit_apart(station.call.characters(), call.characters()) {
+      ids.has(id)
+    }
+  }
+
+  others = ids.map(id => Neighbour { id, limit: limits[id] })
+  prove every at, id in ids { others[at].id == id }
+  others
 }
 
 fn Search.action(self, bust: Bust, neighbours: Map<Call, List<Neighbour>>) -> Action {
   proved require is_justified(bust, @spots, @window, @ratio)
+  proved require @covers(neighbours, bust.spot.call) and @covers(neighbours, bust.likely_call)
   claim result == action_due(bust, @spots, @window, @ratio, @known)
 
-  if neighbours[bust.spot.call].any(other => @ties(other, bust)) { return :tie }
+  if @any_ties(neighbours[bust.spot.call], bust) { return :tie }
   if @known.has(bust.likely_call) { return :fixed }
-  if neighbours[bust.likely_call].any(other => @outdoes(other, bust)) { return :chain }
+  if @any_outnumbers(neighbours[bust.likely_call], bust) { return :chain }
   :fixed
 }
 
-fn Search.ties(self, other: Neighbour, bust: Bust) -> Bool {
-  other.limit >= bust.likely_heard
-    and @stations[other.id].call != bust.likely_call
-    and @heard_around(other, bust) == bust.likely_heard
+fn Search.any_ties(self, others: [Neighbour], bust: Bust) -> Bool {
+  proved require is_justified(bust, @spots, @window, @ratio)
+  proved require @are_neighbours(others, bust.spot.call)
+  claim result == is_tie(bust, @spots, @window, @ratio)
+
+  proof only_neighbours_are_heard_enough(self, others, bust.spot.call, bust.spot)
+  others.any(
+    other => other.limit >= bust.likely_heard
+      and @stations[other.id].call != bust.likely_call
+      and @heard_around(other, bust.spot) == bust.likely_heard
+  )
 }
 
-fn Search.outdoes(self, other: Neighbour, bust: Bust) -> Bool {
-  outnumbers(other.limit, bust.likely_heard, @ratio)
-    and outnumbers(@heard_around(other, bust), bust.likely_heard, @ratio)
+fn Search.any_outnumbers(self, others: [Neighbour], bust: Bust) -> Bool {
+  proved require is_justified(bust, @spots, @window, @ratio)
+  proved require @are_neighbours(others, bust.likely_call)
+  claim result == is_outnumbered(bust, @spots, @window, @ratio)
+
+  proof only_neighbours_are_heard_enough(self, others, bust.likely_call, bust.spot)
+  others.any(
+    other => outnumbers(other.limit, bust.likely_heard, @ratio)
+      and outnumbers(@heard_around(other, bust.spot), bust.likely_heard, @ratio)
+  )
 }
 
-fn Search.heard_around(self, other: Neighbour, bust: Bust) -> Size {
-  @stations[other.id].track.count_around(bust.spot, @window)
+fn Search.heard_around(self, other: Neighbour, centre: Spot) -> Size {
+  proved require other.id < @stations.size
+  claim result == times_heard(@spots, @stations[other.id].call, centre, @window)
+
+  proof track_has_every_hearing(@spots, @stations[other.id], centre, @window)
+  @stations[other.id].track.count_around(centre, @window)
 }

@@ -1,4 +1,5 @@
-// The terms and lemmas that prove find_busts's claims. None of them is part of what it promises.
+// The terms and lemmas that prove the claims of find_busts and rule_on_busts. None of them is part
+// of what those promise.
 part of busts
 
 spec fn Search.is_right(self, bust: Bust) -> Bool {
@@ -50,6 +51,61 @@ spec fn Search.are_counts(self, counts: [Size], call: Call, centres: Track) -> B
   }
 }
 
+spec fn Search.is_limit(self, limit: Int, call: Call) -> Bool {
+  every centre: Spot { times_heard(@spots, call, centre, @window) <= limit }
+}
+
+// Whether these are all one edit from the call, and include every such station that's indexed.
+spec fn Search.are_neighbours(self, others: [Neighbour], call: Call) -> Bool {
+  opaque
+  (every other in others {
+    other.id < @stations.size
+      and one_edit_apart(@stations[other.id].call.characters(), call.characters())
+      and @is_limit(other.limit, @stations[other.id].call)
+  })
+    and every id, station in @stations {
+      if @rivals.has(station.call, id)
+          and one_edit_apart(station.call.characters(), call.characters()) {
+        any other in others { other.id == id }
+      }
+    }
+}
+
+spec fn Search.covers(self, neighbours: Map<Call, List<Neighbour>>, call: Call) -> Bool {
+  neighbours.get(call) is some(others) and @are_neighbours(others, call)
+}
+
+// A call that's one edit away, but isn't among the neighbours, can't outnumber even one spot.
+proof fn only_neighbours_are_heard_enough(
+  search: Search,
+  others: [Neighbour],
+  call: Call,
+  centre: Spot,
+) {
+  require search.are_neighbours(others, call)
+  claim every spot in search.spots {
+    if one_edit_apart(spot.call.characters(), call.characters())
+        and times_heard(search.spots, spot.call, centre, search.window) * 100
+          >= search.ratio.units {
+      any other in others {
+        other.id < search.stations.size and search.stations[other.id].call == spot.call
+      }
+    }
+  }
+
+  prove every station in search.stations {
+    times_heard(search.spots, station.call, centre, search.window) <= station.track.spots.size
+  } by {
+    track_has_every_hearing(search.spots, station, centre, search.window)
+  }
+}
+
+proof fn track_has_every_hearing(spots: [Spot], station: Station, centre: Spot, window: Window) {
+  require station.is_from(spots)
+  claim times_heard(spots, station.call, centre, window)
+    == station.track.spots.count(spot => window.holds(centre, spot))
+}
+
 // The index leaves out the stations that are too rare to outnumber even one spot.
 proof fn only_indexed_calls_qualify(search: Search, spot: Spot, id: Size) {
   require search.spots.has(spot), id < search.stations.size
@@ -59,8 +115,7 @@ proof fn only_indexed_calls_qualify(search: Search, spot: Spot, id: Size) {
     search.rivals.has(rival.call, id)
   }
 
-  prove rival.is_from(search.spots)
-  prove times_heard(search.spots, rival.call, spot, search.window) <= rival.track.spots.size
+  track_has_every_hearing(search.spots, rival, spot, search.window)
 }
 
 proof fn groups_hold_every_copy(
