@@ -87,6 +87,16 @@ pub fn find_busts(spots: [Spot], window: Window, ratio: Ratio, known: Set<Call>)
   Search(spots, window, ratio, known).busts_in_order()
 }
 
+// So identical records always get the same bust.
+pub proof fn one_bust_for_a_spot(a: Bust, b: Bust, spots: [Spot], window: Window, ratio: Ratio) {
+  require is_justified(a, spots, window, ratio), is_best(a, spots, window, ratio)
+  require is_justified(b, spots, window, ratio), is_best(b, spots, window, ratio)
+  claim if a.spot == b.spot { a == b }
+
+  prove any spot in spots { spot.call == a.likely_call }
+  prove any spot in spots { spot.call == b.likely_call }
+}
+
 fn outnumbers(count: Size, other_count: Size, ratio: Ratio) -> Bool {
   i128(count) * 100 >= i128(other_count) * i128(ratio.units)
 }

@@ -192,6 +192,7 @@ fn fix(file: cli.FileOrDash, options: Find, out: cli.File) {
 
   // It saves the spots with the rulings carried out, and only then prints those same rulings.
   claim rule_on_busts.calls.size <= 1
+  claim never uses io.save_or_print except [save_spots]
   claim before save_spots(_, after) {
     last rule_on_busts(searched, _, _, _) returned all and is_corrected(after, searched, all)
   }
