@@ -93,8 +93,8 @@ pub proof fn one_bust_for_a_spot(a: Bust, b: Bust, spots: [Spot], window: Window
   require is_justified(b, spots, window, ratio), is_best(b, spots, window, ratio)
   claim if a.spot == b.spot { a == b }
 
-  prove any spot in spots { spot.call == a.likely_call }
-  prove any spot in spots { spot.call == b.likely_call }
+  a_heard_call_has_a_spot(spots, a.likely_call, a.spot, window)
+  a_heard_call_has_a_spot(spots, b.likely_call, b.spot, window)
 }
 
 fn outnumbers(count: Size, other_count: Size, ratio: Ratio) -> Bool {

@@ -93,10 +93,26 @@ proof fn only_neighbours_are_heard_enough(
     }
   }
 
+  // Each neighbour that was heard is some spot's call.
+  claim every other in others {
+    if other.id < search.stations.size
+        and times_heard(search.spots, search.stations[other.id].call, centre, search.window) > 0 {
+      any spot in search.spots { spot.call == search.stations[other.id].call }
+    }
+  } by {
+    a_heard_call_has_a_spot(search.spots, search.stations[other.id].call, centre, search.window)
+  }
+
   prove every station in search.stations {
     times_heard(search.spots, station.call, centre, search.window) <= station.track.spots.size
   } by {
     track_has_every_hearing(search.spots, station, centre, search.window)
+  }
+}
+
+proof fn a_heard_call_has_a_spot(spots: [Spot], call: Call, centre: Spot, window: Window) {
+  claim if times_heard(spots, call, centre, window) > 0 {
+    any spot in spots { spot.call == call }
   }
 }
 
