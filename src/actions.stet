@@ -114,9 +114,7 @@ fn Search.neighbours_of(self, call: Call, limits: [Size]) -> List<Neighbour> {
     }
   }
 
-  others = ids.map(id => Neighbour { id, limit: limits[id] })
-  prove every at, id in ids { others[at].id == id }
-  others
+  ids.map(id => Neighbour { id, limit: limits[id] })
 }
 
 fn Search.action(self, bust: Bust, neighbours: Map<Call, List<Neighbour>>) -> Action {

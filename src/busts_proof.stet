@@ -99,8 +99,6 @@ proof fn only_neighbours_are_heard_enough(
         and times_heard(search.spots, search.stations[other.id].call, centre, search.window) > 0 {
       any spot in search.spots { spot.call == search.stations[other.id].call }
     }
-  } by {
-    a_heard_call_has_a_spot(search.spots, search.stations[other.id].call, centre, search.window)
   }
 
   prove every station in search.stations {

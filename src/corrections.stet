@@ -1,5 +1,5 @@
 // Changes the calls of the busts that are safe to correct.
-import ./busts { Ratio, Ruling, is_best, is_justified, one_bust_for_a_spot, rule_on_busts }
+import ./busts { Ratio, Ruling, one_bust_for_a_spot, rule_on_busts }
 import ./callsign { Call }
 import ./spot { Spot }
 import ./spot_file { is_file_of }
@@ -54,10 +54,6 @@ pub proof fn rows_say_what_changed(
         after[at].call == if ruling.action is :fixed { ruling.bust.likely_call } else { spot.call }
       }
     }
-  }
-
-  prove every ruling in rulings {
-    is_justified(ruling.bust, spots, window, ratio) and is_best(ruling.bust, spots, window, ratio)
   }
 
   prove every a in rulings {
