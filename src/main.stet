@@ -88,6 +88,9 @@ fn each_entry<E>(file: cli.FileOrDash, handle: fn(Int, [u8]) fails E) {
 }
 
 fn save_spots(out: cli.File, spots: [Spot]) {
+  claim before spot_file.encode(encoded) { encoded == spots }
+  claim if succeeds { io.save_or_print returned _ }
+
   io.save_or_print(out.path(), add => add(spot_file.encode(spots)))
 }
 
