@@ -1,6 +1,6 @@
 # Notes
 ## Open questions
-None.
+- **Should a known call be suggested even if it falls short of the ratio?** The ticket "Suggest a known call ahead of an unknown one" asks for any known call that "was heard" in the spot's windows. But SPEC.md and rule 2 say that a suggested call was heard at least the ratio times as often as the flagged one, and the ticket doesn't list that among the rules that it replaces. So rule 2 is kept, and a known call only goes first if it meets the ratio. Say that DL5X is heard once, DL5XY five times and the known DL5XZ four times. At a ratio of 5, DL5XY is still suggested, and `fix` writes it. Without rule 2, `fix` could change a call to a known one that was heard less often than it.
 
 ## Rules that must always hold
 1. A call is only ever flagged in favour of a different call exactly one edit away, never itself.
@@ -21,14 +21,14 @@ None.
 - Two swapped characters are two edits.
 - A window's edges are inside it, and a spot counts as one hearing of its own call.
 - Identical records each count, since several receivers may report one call in the same second.
-- If several calls qualify, the one that was heard most is suggested, and a tie goes to the first in ASCII order. A suggested call may itself be flagged in favour of a third.
+- A call qualifies if it's one edit from the spot's and meets the ratio. If several do, a known one goes ahead of any that isn't. After that, the one that was heard most is suggested, and then the first in ASCII order. A suggested call that isn't known may itself be flagged in favour of a third.
 - Busts are listed by time, then frequency, then call. With none, standard output is empty. The summary always goes to standard error.
 - `pack` takes calls in either case and stores capitals. It takes RFC 3339 times in whole seconds, from 1970 to early 2106. A leap second is stored as the second after it.
 - `pack` rounds a signal strength or an offset to the nearest 16-bit float, and refuses one beyond ±65504, an infinity or a NaN. Another program's file may hold those last two, and `find`, `fix` and `list` accept it.
 - `pack` may round through a 64-bit float. So a number that's within about a part in 10^16 of halfway between two 16-bit floats may count as halfway, as 1.000488281250000000001 does, which is stored as 1 and not 1.001.
 - A spot file with a count of zero is valid, and `find` and `list` open it, though `pack` doesn't make one and `fix` refuses one.
 - One bad line or record refuses the whole input. `pack` and `fix` then leave their output as it was, and they never overwrite an input that's named on the command line or redirected with `<`. They can't tell which file is behind a pipe, `<>` or an input that's been partly read.
-- A known call's spots still count, so it can be suggested, tie with another call or make a chain. Being known doesn't make it a better suggestion, and doesn't settle a tie.
+- A known call's spots still count, so it can be suggested, tie with another call or make a chain. When a known call is suggested, only another known call can tie with it. The list has no say in whether a call that isn't on it is flagged.
 - A comment in a list of known calls needs a line of its own. `K1ABC # Bob` is a bad line.
 - `fix` judges every spot on the file as it was read. So running it again on its own output may find and fix more.
 - `fix` prints its table after it has saved its output. So if the table can't be printed, the exit code isn't 0, but the output is already the new one.
