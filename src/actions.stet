@@ -9,9 +9,17 @@ pub type Action =
 pub data Ruling { bust: Bust, action: Action }
 
 // Whether another call qualifies for the spot, and was heard just as often as the suggested one.
-pub spec fn is_tie(bust: Bust, spots: [Spot], window: Window, ratio: Ratio) -> Bool {
+// Only a known call can tie with a known one.
+pub spec fn is_tie(
+  bust: Bust,
+  spots: [Spot],
+  window: Window,
+  ratio: Ratio,
+  known: Set<Call>,
+) -> Bool {
   any other in spots {
     other.call != bust.likely_call
+      and (known.has(other.call) or not known.has(bust.likely_call))
       and qualifies(other.call, bust.spot, spots, window, ratio)
       and times_heard(spots, other.call, bust.spot, window) == bust.likely_heard
   }
@@ -33,7 +41,7 @@ pub spec fn action_due(
   ratio: Ratio,
   known: Set<Call>,
 ) -> Action {
-  if is_tie(bust, spots, window, ratio) { return :tie }
+  if is_tie(bust, spots, window, ratio, known) { return :tie }
   if not known.has(bust.likely_call) and is_outnumbered(bust, spots, window, ratio) {
     return :chain
   }
@@ -131,12 +139,14 @@ fn Search.action(self, bust: Bust, neighbours: Map<Call, List<Neighbour>>) -> Ac
 fn Search.any_ties(self, others: [Neighbour], bust: Bust) -> Bool {
   proved require is_justified(bust, @spots, @window, @ratio)
   proved require @are_neighbours(others, bust.spot.call)
-  claim result == is_tie(bust, @spots, @window, @ratio)
+  claim result == is_tie(bust, @spots, @window, @ratio, @known)
 
   proof only_neighbours_are_heard_enough(self, others, bust.spot.call, bust.spot)
+  is_known = @known.has(bust.likely_call)
   others.any(
     other => other.limit >= bust.likely_heard
       and @stations[other.id].call != bust.likely_call
+      and (not is_known or @known.has(@stations[other.id].call))
       and @heard_around(other, bust.spot) == bust.likely_heard
   )
 }

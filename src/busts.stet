@@ -43,26 +43,34 @@ pub spec fn is_suspect(spot: Spot, spots: [Spot], window: Window, ratio: Ratio) 
 
 spec fn times_reported(busts: [Bust], spot: Spot) -> Int { busts.count(bust => bust.spot == spot) }
 
-// Whether the suggested call was heard more than this one, or as often and is no later in ASCII.
-spec fn Bust.is_as_good_as(self, call: Call, heard: Int) -> Bool {
+// If just one of the two calls is known, whether that's the suggested one. Otherwise, whether the
+// suggested call was heard more than this one, or as often and is no later in ASCII.
+spec fn Bust.is_as_good_as(self, call: Call, heard: Int, known: Set<Call>) -> Bool {
+  if known.has(@likely_call) != known.has(call) { return known.has(@likely_call) }
   @likely_heard > heard or (@likely_heard == heard and @likely_call <= call)
 }
 
 // Whether no call that qualifies would be a better suggestion.
-pub spec fn is_best(bust: Bust, spots: [Spot], window: Window, ratio: Ratio) -> Bool {
+pub spec fn is_best(
+  bust: Bust,
+  spots: [Spot],
+  window: Window,
+  ratio: Ratio,
+  known: Set<Call>,
+) -> Bool {
   opaque
   every other in spots {
     if qualifies(other.call, bust.spot, spots, window, ratio) {
-      bust.is_as_good_as(other.call, times_heard(spots, other.call, bust.spot, window))
+      bust.is_as_good_as(other.call, times_heard(spots, other.call, bust.spot, window), known)
     }
   }
 }
 
 // Returns a bust for each spot that has one, in order of time, then frequency, then call. The known
-// calls have none, though their spots count like any others.
+// calls have none, and are suggested ahead of the others that qualify.
 pub fn find_busts(spots: [Spot], window: Window, ratio: Ratio, known: Set<Call>) -> List<Bust> {
   claim every bust in result { is_justified(bust, spots, window, ratio) }
-  claim every bust in result { is_best(bust, spots, window, ratio) }
+  claim every bust in result { is_best(bust, spots, window, ratio, known) }
   claim every bust in result { not known.has(bust.spot.call) }
 
   // No bust is missed or repeated. Identical records are different spots, so each gets a bust.
@@ -88,9 +96,16 @@ pub fn find_busts(spots: [Spot], window: Window, ratio: Ratio, known: Set<Call>)
 }
 
 // So identical records always get the same bust.
-pub proof fn one_bust_for_a_spot(a: Bust, b: Bust, spots: [Spot], window: Window, ratio: Ratio) {
-  require is_justified(a, spots, window, ratio), is_best(a, spots, window, ratio)
-  require is_justified(b, spots, window, ratio), is_best(b, spots, window, ratio)
+pub proof fn one_bust_for_a_spot(
+  a: Bust,
+  b: Bust,
+  spots: [Spot],
+  window: Window,
+  ratio: Ratio,
+  known: Set<Call>,
+) {
+  require is_justified(a, spots, window, ratio), is_best(a, spots, window, ratio, known)
+  require is_justified(b, spots, window, ratio), is_best(b, spots, window, ratio, known)
   claim if a.spot == b.spot { a == b }
 
   a_heard_call_has_a_spot(spots, a.likely_call, a.spot, window)
@@ -249,7 +264,7 @@ fn Search.try_rival(
     heard = own_counts[at]
     if not outnumbers(likely_heard, heard, @ratio) { continue }
     bust = Bust { spot: station.track.spots[at], heard, likely_call: rival.call, likely_heard }
-    if bust.beats(best[at]) { best[at] = bust }
+    if bust.beats(best[at], @known) { best[at] = bust }
   }
 }
 
@@ -261,8 +276,11 @@ fn Search.count_around(self, station: Station, centres: Track) -> List<Size> {
   counts_around(station.track, centres, @window)
 }
 
-// Of two suggestions for one spot, the call that was heard more wins, and then the first in ASCII.
-fn Bust.beats(self, best: Bust?) -> Bool {
+// Of two suggestions for one spot, a known call wins, then the one that was heard more, and then
+// the first in ASCII.
+fn Bust.beats(self, best: Bust?, known: Set<Call>) -> Bool {
   other = best else return true
+  is_known = known.has(@likely_call)
+  if is_known != known.has(other.likely_call) { return is_known }
   (-@likely_heard, @likely_call) < (-other.likely_heard, other.likely_call)
 }

@@ -53,9 +53,33 @@ test "a known call isn't flagged, but can still be suggested" {
   expect verdicts(spots, 2, known: ["K1A", "W9XYZ"]) == ["K1AB 2 K1ABC 4", "K1AB 2 K1ABC 4"]
 }
 
-test "being known doesn't make a call a better suggestion" {
-  spots = repeated(1, "K1AB") + repeated(4, "K1ABC") + repeated(each(3, 4), "K1AC")
-  expect verdicts(spots, 3, known: ["K1AC"]) == ["K1AB 1 K1ABC 4"]
+test "a known call goes ahead of one that isn't, however often that was heard" {
+  count = each(3, 4, 5)
+  (listed, unlisted) = each(("K1AC", "K1ABC"), ("K1ABC", "K1AC"))
+  spots = repeated(1, "K1AB") + repeated(4, unlisted) + repeated(count, listed)
+  for order in [spots, spots.reversed()] {
+    expect verdicts(order, 3, known: [listed]) == ["K1AB 1 {listed} {count}"]
+  }
+}
+
+test "of several known calls, the one heard most is suggested, and then the first in ASCII" {
+  known: List<Text> = ["K1AA", "K1ABC", "W1AB"]
+  spots = repeated(1, "K1AB") + repeated(4, "W1AB") + repeated(9, "K1XB") + repeated(3, "K1AA")
+  expect verdicts(spots, 3, known) == ["K1AB 1 W1AB 4"]
+  expect verdicts(spots + repeated(4, "K1ABC"), 3, known) == ["K1AB 1 K1ABC 4"]
+}
+
+test "a known call that falls short of the ratio isn't suggested, and flags nothing" {
+  // K1AC is heard plenty of times elsewhere, which doesn't help it here.
+  spots = repeated(2, "K1AB") + repeated(each(0..6), "K1AC") + repeated(9, "K1AC", time: 661)
+  expect verdicts(spots, 3, known: ["K1AC"]).is_empty()
+  expect verdicts(spots + repeated(6, "W1AB"), 3, known: ["K1AC"])
+    == ["K1AB 2 W1AB 6", "K1AB 2 W1AB 6"]
+}
+
+test "a known call that's two edits away isn't suggested" {
+  spots = repeated(1, "K1AB") + repeated(3, "W1AB") + repeated(9, "K1BA")
+  expect verdicts(spots, 3, known: ["K1BA"]) == ["K1AB 1 W1AB 3"]
 }
 
 // The actions for the spots of K1AB, at a ratio of 2.
@@ -65,14 +89,31 @@ fn actions(others: [Spot], known: [Text] = []) -> List<Action> {
     .map(ruling => ruling.action)
 }
 
-test "it's a tie if another call that qualifies was heard just as often, known or not" {
-  known = each(List<Text>(), ["K1ABC"], ["W1AB"])
-  expect actions(repeated(4, "K1ABC") + repeated(4, "W1AB"), known) == [:tie]
+test "it's a tie if another call that qualifies was heard just as often, unless just one is known" {
+  known = each(List<Text>(), ["K1ABC"], ["W1AB"], ["K1ABC", "W1AB"])
+  action: Action = if known.size == 1 { :fixed } else { :tie }
+  expect actions(repeated(4, "K1ABC") + repeated(4, "W1AB"), known) == [action]
   expect actions(repeated(4, "K1ABC") + repeated(each(3, 5), "W1AB"), known) == [:fixed]
 }
 
+test "two known calls tie, even if a call that isn't known was heard more" {
+  spots = repeated(2, "K1ABC") + repeated(2, "W1AB") + repeated(3, "K1XB")
+  expect actions(spots) == [:fixed]
+  expect actions(spots, ["K1ABC", "W1AB"]) == [:tie]
+}
+
+test "a known call settles a tie or a chain among the others, but only if it meets the ratio" {
+  (others, action) = each(
+    (repeated(4, "K1ABC") + repeated(4, "K1XB"), Action.tie),
+    (repeated(4, "K1ABC") + repeated(8, "K1ABCD"), Action.chain),
+  )
+  expect actions(others + repeated(2, "W1AB"), ["W1AB"]) == [:fixed]
+  expect actions(others + repeated(1, "W1AB"), ["W1AB"]) == [action]
+}
+
 test "a call that's two edits from the spot's makes no tie" {
-  expect actions(repeated(4, "K1ABC") + repeated(4, each("K1BA", "K1ABCD"))) == [:fixed]
+  known = each(List<Text>(), ["K1ABC", "K1BA", "K1ABCD"])
+  expect actions(repeated(4, "K1ABC") + repeated(4, each("K1BA", "K1ABCD")), known) == [:fixed]
 }
 
 test "it's a chain if the suggested call is outnumbered by the ratio, unless it's known" {
@@ -118,9 +159,20 @@ fn model(spots: [Spot], hertz: Int, seconds: Int, hundredths: Int, known: [Text]
       }
     }
 
-    if likely_heard * 100 >= heard * hundredths and not known.has("{spot.call}") {
-      busts.push(Bust { spot, heard, likely_call, likely_heard })
+    if likely_heard * 100 < heard * hundredths or known.has("{spot.call}") { continue }
+
+    // The spot is flagged. A known call takes the suggestion's place, if it meets the ratio too.
+    var known_heard = 0
+    for call in all_calls.filter(each => known.has("{each}")) {
+      count = nearby.count(other => other.call == call)
+      if count > known_heard
+          and count * 100 >= heard * hundredths
+          and edit_distance("{call}", "{spot.call}") == 1 {
+        (likely_call, likely_heard, known_heard) = (call, count, count)
+      }
     }
+
+    busts.push(Bust { spot, heard, likely_call, likely_heard })
   }
 
   busts
@@ -131,6 +183,7 @@ fn model_action(bust: Bust, nearby: [Spot], hundredths: Int, known: [Text]) -> A
   (flagged, suggested) = ("{bust.spot.call}", "{bust.likely_call}")
   var counts = Map<Text, Int>()
   for spot in nearby { counts.increment("{spot.call}") }
+  if known.has(suggested) { counts.retain((call, _) => known.has(call)) }
   is_tied = counts.any(
     (call, count) => call != suggested
       and edit_distance(call, flagged) == 1

@@ -5,7 +5,7 @@ part of busts
 spec fn Search.is_right(self, bust: Bust) -> Bool {
   opaque
   is_justified(bust, @spots, @window, @ratio)
-    and is_best(bust, @spots, @window, @ratio)
+    and is_best(bust, @spots, @window, @ratio, @known)
     and not @known.has(bust.spot.call)
 }
 
@@ -36,7 +36,8 @@ spec fn Search.are_justified(self, verdicts: [Bust?], track: Track) -> Bool {
 // Whether the spot's verdict is a bust that's as good as this call, if the call qualifies.
 spec fn Search.allows_for(self, verdict: Bust?, spot: Spot, call: Call) -> Bool {
   if qualifies(call, spot, @spots, @window, @ratio) {
-    verdict is some(bust) and bust.is_as_good_as(call, times_heard(@spots, call, spot, @window))
+    verdict is some(bust)
+      and bust.is_as_good_as(call, times_heard(@spots, call, spot, @window), @known)
   }
 }
 

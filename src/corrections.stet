@@ -61,7 +61,7 @@ pub proof fn rows_say_what_changed(
       if a.bust.spot == b.bust.spot { a == b }
     }
   } by {
-    one_bust_for_a_spot(a.bust, b.bust, spots, window, ratio)
+    one_bust_for_a_spot(a.bust, b.bust, spots, window, ratio, known)
   }
 }
 

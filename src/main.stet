@@ -24,7 +24,7 @@ data Find {
   hertz: u64 = 500,        // how far to look above and below a spot's frequency
   time: Duration = 10m,    // how far to look before and after it, such as 90s or 2h
   ratio: Ratio = 5,        // how many times as often the other call has to be heard
-  known: cli.FileOrDash?,  // a text file of real calls, one to a line, which are never flagged
+  known: cli.FileOrDash?,  // a file of real calls, one to a line: never flagged, suggested first
 }
 
 // Spots are a whole number of seconds apart, so dropping a fraction changes nothing.

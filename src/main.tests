@@ -358,7 +358,7 @@ fn with_mixed_log(scene: fn()) {
 
 fn saved(path: Str) -> List<u8> { read_file_bytes(path) else panic("the file was saved") }
 
-test "find spares the known calls, and gives the other spots their usual rows" with scenarios {
+test "find spares the known calls, and still flags the other spots" with scenarios {
   stdout = """
     TIME                     HERTZ  SIGNAL  CALL   HEARD  LIKELY  HEARD
     2026-11-28T14:01:44Z  14025100     6.5  K1AXD      1  K1ABD       2
@@ -440,6 +440,98 @@ test "fix spares a known call, and trusts it as a suggestion" with scenarios {
     expect run_command("fix a.spots -r 2 --known {calls} -o b.spots", input: known_list)
       == CommandResult { stdout, stderr: "fixed 1 of 2 suspected busts in 13 spots\n" }
     expect run_command("list b.spots").stdout == mixed_log.replace("K1AXD", "K1ABD")
+  })
+}
+
+// At a ratio of 2, K1ABD and DL5X can each be read two ways. W9XYA is just outside W9XY's window.
+const contested_log = """
+  2026-11-28T14:00:02Z 14025100 K1ABC 24 -0.3
+  2026-11-28T14:00:03Z 14025300 K1ABE 11 2
+  2026-11-28T14:00:05Z 14025200 K1ABD 4 -8
+  2026-11-28T14:00:07Z 14025300 K1ABE 9 0
+  2026-11-28T14:00:09Z 14025100 K1ABC 15 0
+  2026-11-28T14:00:12Z 14025300 K1ABE 10.5 2
+  2026-11-28T14:03:00Z 21030000 DL5XZ 17 0
+  2026-11-28T14:03:01Z 21030300 DL5XY 20 0
+  2026-11-28T14:03:02Z 21030100 DL5X 3 0
+  2026-11-28T14:03:04Z 21030000 DL5XZ 12 -8
+  2026-11-28T14:03:05Z 21030300 DL5XY 19 0
+  2026-11-28T14:05:00Z 7011000 W9XYZ 27 1.5
+  2026-11-28T14:05:01Z 7011000 W9XY 6.5 3
+  2026-11-28T14:05:02Z 7011100 W9XYZ 21 0
+  2026-11-28T14:05:03Z 7011501 W9XYA 30 0
+  2026-11-28T14:05:04Z 7011501 W9XYA 28 0
+
+  """
+
+fn with_contested_log(scene: fn()) {
+  with_tool(() => {
+    write_file("known.txt", "K1ABC\nDL5XZ\nW9XYA\n")
+    expect run_command("pack - -o a.spots", input: contested_log) == CommandResult {}
+    scene()
+  })
+}
+
+test "find suggests a known call ahead of one that was heard as often or more" with scenarios {
+  stdout = """
+    TIME                     HERTZ  SIGNAL  CALL   HEARD  LIKELY  HEARD
+    2026-11-28T14:00:05Z  14025200       4  K1ABD      1  K1ABC       2
+    2026-11-28T14:03:02Z  21030100       3  DL5X       1  DL5XZ       2
+    2026-11-28T14:05:01Z   7011000     6.5  W9XY       1  W9XYZ       2
+
+    """
+  with_contested_log(() => {
+    expect run_command("find a.spots -r 2 -k known.txt")
+      == CommandResult { stdout, stderr: "3 suspected busts in 16 spots\n" }
+  })
+}
+
+test "fix writes the known call, which an unknown one can't tie with" with scenarios {
+  stdout = """
+    TIME                     HERTZ  SIGNAL  CALL   HEARD  LIKELY  HEARD  ACTION
+    2026-11-28T14:00:05Z  14025200       4  K1ABD      1  K1ABC       2  fixed
+    2026-11-28T14:03:02Z  21030100       3  DL5X       1  DL5XZ       2  fixed
+    2026-11-28T14:05:01Z   7011000     6.5  W9XY       1  W9XYZ       2  fixed
+
+    """
+  with_contested_log(() => {
+    expect run_command("fix a.spots -r 2 -k known.txt -o b.spots")
+      == CommandResult { stdout, stderr: "fixed 3 of 3 suspected busts in 16 spots\n" }
+    expect run_command("list b.spots").stdout
+      == contested_log
+        .replace("K1ABD ", "K1ABC ")
+        .replace("DL5X ", "DL5XZ ")
+        .replace("W9XY ", "W9XYZ ")
+  })
+}
+
+test "if both readings are known, or there's no list, the counts decide" with scenarios {
+  stdout = """
+    TIME                     HERTZ  SIGNAL  CALL   HEARD  LIKELY  HEARD  ACTION
+    2026-11-28T14:00:05Z  14025200       4  K1ABD      1  K1ABE       3  fixed
+    2026-11-28T14:03:02Z  21030100       3  DL5X       1  DL5XY       2  tie
+    2026-11-28T14:05:01Z   7011000     6.5  W9XY       1  W9XYZ       2  fixed
+
+    """
+  options = each("-k -", "")
+  with_contested_log(() => {
+    expect run_command(
+      "fix a.spots -r 2 {options} -o b.spots",
+      input: "K1ABC\nK1ABE\nDL5XY\nDL5XZ\n",
+    ) == CommandResult { stdout, stderr: "fixed 2 of 3 suspected busts in 16 spots\n" }
+  })
+}
+
+test "fix doesn't write a known call that falls short of the ratio" with scenarios {
+  stdout = """
+    TIME                     HERTZ  SIGNAL  CALL   HEARD  LIKELY  HEARD  ACTION
+    2026-11-28T14:00:05Z  14025200       4  K1ABD      1  K1ABE       3  fixed
+
+    """
+  with_contested_log(() => {
+    expect run_command("fix a.spots -r 2.01 -k known.txt -o b.spots")
+      == CommandResult { stdout, stderr: "fixed 1 of 1 suspected bust in 16 spots\n" }
+    expect run_command("list b.spots").stdout == contested_log.replace("K1ABD", "K1ABE")
   })
 }
 
