@@ -108,8 +108,8 @@ pub proof fn one_bust_for_a_spot(
   require is_justified(b, spots, window, ratio), is_best(b, spots, window, ratio, known)
   claim if a.spot == b.spot { a == b }
 
-  a_heard_call_has_a_spot(spots, a.likely_call, a.spot, window)
-  a_heard_call_has_a_spot(spots, b.likely_call, b.spot, window)
+  best_is_as_good_as_any(a, b, spots, window, ratio, known)
+  best_is_as_good_as_any(b, a, spots, window, ratio, known)
 }
 
 fn outnumbers(count: Size, other_count: Size, ratio: Ratio) -> Bool {

@@ -115,6 +115,25 @@ proof fn a_heard_call_has_a_spot(spots: [Spot], call: Call, centre: Spot, window
   }
 }
 
+proof fn best_is_as_good_as_any(
+  best: Bust,
+  other: Bust,
+  spots: [Spot],
+  window: Window,
+  ratio: Ratio,
+  known: Set<Call>,
+) {
+  require is_best(best, spots, window, ratio, known), is_justified(other, spots, window, ratio)
+  claim if best.spot == other.spot {
+    best.is_as_good_as(other.likely_call, other.likely_heard, known)
+  }
+
+  prove other.likely_heard > 0
+
+  a_heard_call_has_a_spot(spots, other.likely_call, other.spot, window)
+  prove qualifies(other.likely_call, other.spot, spots, window, ratio)
+}
+
 proof fn track_has_every_hearing(spots: [Spot], station: Station, centre: Spot, window: Window) {
   require station.is_from(spots)
   claim times_heard(spots, station.call, centre, window)
