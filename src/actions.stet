@@ -70,6 +70,25 @@ pub fn rule_on_busts(
   parallel.map(busts, bust => Ruling { bust, action: search.action(bust, neighbours) })
 }
 
+// A list can't steer a spot to a call that isn't on it. Unless a known call is suggested, a flagged
+// spot gets the row and the action that it would with no list.
+pub proof fn a_list_only_favours_its_own_calls(
+  spots: List<Spot>,
+  window: Window,
+  ratio: Ratio,
+  known: Set<Call>,
+) {
+  spec with_list = rule_on_busts(spots, window, ratio, known)
+  spec without_list = rule_on_busts(spots, window, ratio, Set<Call>())
+  claim every a in with_list {
+    every b in without_list {
+      if a.bust.spot == b.bust.spot and not known.has(a.bust.likely_call) { a == b }
+    }
+  } by {
+    unknown_suggestion_is_the_usual_one(a.bust, b.bust, spots, window, ratio, known, Set<Call>())
+  }
+}
+
 // A station that's one edit from some call. No window holds more than `limit` of its spots, which
 // rules out most of a busy call's neighbours without a count.
 data Neighbour { id: Size, limit: Size }

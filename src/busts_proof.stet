@@ -134,6 +134,30 @@ proof fn best_is_as_good_as_any(
   prove qualifies(other.likely_call, other.spot, spots, window, ratio)
 }
 
+// If the best call with a list isn't known, no known call qualifies, so the counts alone chose it.
+proof fn unknown_suggestion_is_the_usual_one(
+  listed: Bust,
+  usual: Bust,
+  spots: [Spot],
+  window: Window,
+  ratio: Ratio,
+  known: Set<Call>,
+  no_calls: Set<Call>,
+) {
+  require every call: Call { not no_calls.has(call) }
+  require is_justified(listed, spots, window, ratio), is_best(listed, spots, window, ratio, known)
+  require is_justified(usual, spots, window, ratio), is_best(usual, spots, window, ratio, no_calls)
+  claim if listed.spot == usual.spot and not known.has(listed.likely_call) {
+    listed == usual
+      and action_due(listed, spots, window, ratio, known)
+        == action_due(usual, spots, window, ratio, no_calls)
+  }
+
+  best_is_as_good_as_any(listed, usual, spots, window, ratio, known)
+  best_is_as_good_as_any(usual, listed, spots, window, ratio, no_calls)
+  prove if listed.spot == usual.spot and not known.has(listed.likely_call) { listed == usual }
+}
+
 proof fn track_has_every_hearing(spots: [Spot], station: Station, centre: Spot, window: Window) {
   require station.is_from(spots)
   claim times_heard(spots, station.call, centre, window)
