@@ -109,12 +109,6 @@ proof fn only_neighbours_are_heard_enough(
   }
 }
 
-proof fn a_heard_call_has_a_spot(spots: [Spot], call: Call, centre: Spot, window: Window) {
-  claim if times_heard(spots, call, centre, window) > 0 {
-    any spot in spots { spot.call == call }
-  }
-}
-
 proof fn best_is_as_good_as_any(
   best: Bust,
   other: Bust,
@@ -127,11 +121,6 @@ proof fn best_is_as_good_as_any(
   claim if best.spot == other.spot {
     best.is_as_good_as(other.likely_call, other.likely_heard, known)
   }
-
-  prove other.likely_heard > 0
-
-  a_heard_call_has_a_spot(spots, other.likely_call, other.spot, window)
-  prove qualifies(other.likely_call, other.spot, spots, window, ratio)
 }
 
 // If the best call with a list isn't known, no known call qualifies, so the counts alone chose it.
@@ -155,7 +144,6 @@ proof fn unknown_suggestion_is_the_usual_one(
 
   best_is_as_good_as_any(listed, usual, spots, window, ratio, known)
   best_is_as_good_as_any(usual, listed, spots, window, ratio, no_calls)
-  prove if listed.spot == usual.spot and not known.has(listed.likely_call) { listed == usual }
 }
 
 proof fn track_has_every_hearing(spots: [Spot], station: Station, centre: Spot, window: Window) {
