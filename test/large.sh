@@ -54,3 +54,13 @@ awk 'BEGIN {
 expect_busts crowd.spots
 expect_fixed '1,000 of 1,000 suspected busts in 1,000,000' crowd.spots
 "$PROGRAM" list crowd.spots | sed s/K1ABD/K1ABC/ | cmp - fixed.txt
+
+# On each frequency, a known call is heard just five times as often as the bust. It's still written
+# ahead of K1ABC, which is heard far more.
+"$PROGRAM" list crowd.spots | awk '$3 == "K1ABC" && n[$2]++ < 2500 { $3 = "K1ABE" } 1' > rival.txt
+"$PROGRAM" pack rival.txt -o rival.spots
+echo K1ABE >> known.txt
+awk 'BEGIN { for (i = 0; i < 1000; i++) print "K1ABD 500 K1ABE 2500" }' > expected
+expect_busts rival.spots --known known.txt
+expect_fixed '1,000 of 1,000 suspected busts in 1,000,000' rival.spots --known known.txt
+sed s/K1ABD/K1ABE/ rival.txt | cmp - fixed.txt
