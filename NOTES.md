@@ -21,7 +21,7 @@
 - Two swapped characters are two edits.
 - A window's edges are inside it, and a spot counts as one hearing of its own call.
 - Identical records each count, since several receivers may report one call in the same second.
-- A call qualifies if it's one edit from the spot's and meets the ratio. If several do, a known one goes ahead of any that isn't. After that, the one that was heard most is suggested, and then the first in ASCII order. A suggested call that isn't known may itself be flagged in favour of a third.
+- If several calls qualify, a known one goes ahead of any that isn't. After that, the one that was heard most is suggested, and then the first in ASCII order. A suggested call that isn't known may itself be flagged in favour of a third.
 - Busts are listed by time, then frequency, then call. With none, standard output is empty. The summary always goes to standard error.
 - `pack` takes calls in either case and stores capitals. It takes RFC 3339 times in whole seconds, from 1970 to early 2106. A leap second is stored as the second after it.
 - `pack` rounds a signal strength or an offset to the nearest 16-bit float, and refuses one beyond ±65504, an infinity or a NaN. Another program's file may hold those last two, and `find`, `fix` and `list` accept it.

@@ -13,9 +13,11 @@ That prints:
     2 suspected busts in 12 spots
 
 ## Commands
-- `find FILE` counts the calls within `--hertz` above or below each spot, and within `--time` before or after it. It flags the spot if a call with one character changed, added or dropped was heard there at least `--ratio` times as often as the spot's own. The values above are the defaults. A ratio has to be more than 1, and may have two decimal places.
-- `find FILE --known LIST`, or `-k`, never flags the calls in LIST. That's a text file of real calls, one to a line, in either case, with line ends, blank lines and comments as in `pack`. Spaces and tabs around a call don't matter, nor do repeats. Every other spot gets the row that it would without the list, so a suggested call needn't be known. **A bust that happens to spell a known call goes unreported.**
-- `fix FILE -o OUT` takes all of `find`'s options, flags the same spots, and saves a corrected spot file. See below.
+- `find FILE` counts the calls within `--hertz` above or below each spot, and within `--time` before or after it. It flags the spot if a call with one character changed, added or dropped was heard there at least `--ratio` times as often as the spot's own. Such a call *qualifies*. The values above are the defaults. A ratio has to be more than 1, and may have two decimal places.
+- `find FILE --known LIST`, or `-k`, never flags the calls in LIST. That's a text file of real calls, one to a line, in either case, with line ends, blank lines and comments as in `pack`. Spaces and tabs around a call don't matter, nor do repeats. The other spots are flagged just as they are without the list. **A bust that happens to spell a known call goes unreported.**
+  - If a known call qualifies, it's suggested ahead of any call that isn't known, even one that was heard more often. Of several known calls, the one that was heard most is suggested, and then the first in ASCII order.
+  - **A known call has to meet the ratio too.** If none does, the spot gets the row and the action that it would without the list, so a suggested call needn't be known.
+- `fix FILE -o OUT` takes all of `find`'s options, flags the same spots with the same suggestions, and saves a corrected spot file. See below.
 - `pack LINES -o FILE` makes a spot file from text. A line such as `2026-11-28T14:00:02Z 14025100 K1ABC 24 -0.3` has the time, the frequency in hertz, the call, the signal strength and the offset. Lines may end in LF, CR LF or CR. Blank lines and those that begin with `#` are skipped. Text with no spots is refused, and the output is left as it was.
 - `list FILE` prints a spot file as such lines, one for each record, in the file's order.
 
@@ -23,7 +25,7 @@ That prints:
 
 | Action | When | The spot |
 |-|-|-|
-| `tie` | Another call qualifies, and was heard just as often as the suggested one | is left |
+| `tie` | Another call qualifies, and was heard just as often as the suggested one. If the suggested call is known, the other has to be known too | is left |
 | `chain` | The suggested call isn't known, and a call one edit from it was heard at least the ratio times as often as it | is left |
 | `fixed` | Otherwise | gets the suggested call |
 
@@ -57,7 +59,7 @@ The proofs cover every input, as long as memory doesn't run out.
 - A spot is only flagged in favour of a different call that's exactly one edit away.
 - A bust's two counts are the true numbers of those calls' spots in the windows around it, and the suggested call's is at least the ratio times the flagged one's.
 - A known call is never flagged. Every other spot that has such a call nearby is reported, once. Identical records are each reported.
-- If several calls qualify, the one that was heard most is suggested, and a tie goes to the first in ASCII order.
+- If several calls qualify, a known one goes ahead of any that isn't. After that, the one that was heard most is suggested, and then the first in ASCII order.
 - Busts come in order of time, then frequency, then call.
 - The sliding window's counts equal those from counting each spot's neighbours one by one.
 - The search always finishes, and never panics.
@@ -65,6 +67,7 @@ The proofs cover every input, as long as memory doesn't run out.
 **The corrections,** for the same inputs:
 - `fix` flags the same spots as `find`, with the same suggestions and counts, in the same order.
 - Each gets the action that the table above gives. Deciding that always finishes, and never panics.
+- Unless a known call is suggested for it, a flagged spot gets the suggestion, the counts and the action that it would with no list.
 - A spot that's ruled `fixed` gets the call that its ruling suggests. No other spot changes, so a tie, a chain or a known call never does.
 - In a file of the corrected spots, every byte but those of the fixed spots' calls is as it was.
 
