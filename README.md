@@ -29,7 +29,7 @@ That prints:
 | `chain` | The suggested call isn't known, and a call one edit from it was heard at least the ratio times as often as it | is left |
 | `fixed` | Otherwise | gets the suggested call |
 
-OUT has all of FILE's records, in the same order, and only the calls of the `fixed` spots differ. It's saved whole or not at all, and can't be FILE or LIST. `fix` then prints `find`'s table with an `ACTION` column, and a summary such as `fixed 2 of 4 suspected busts in 13 spots`.
+OUT has all of FILE's records, in the same order, and only the calls of the `fixed` spots differ. It's saved whole or not at all, and can't be FILE or LIST, though see [the gap in that check](#whats-proved). `fix` then prints `find`'s table with an `ACTION` column, and a summary such as `fixed 2 of 4 suspected busts in 13 spots`.
 
 To edit a spot file in other ways, list it, filter the lines and pack them again:
 
@@ -57,8 +57,8 @@ The proofs cover every input, as long as memory doesn't run out.
 
 **The search,** for any spots, windows, ratio and known calls:
 - A spot is only flagged in favour of a different call that's exactly one edit away.
-- A bust's two counts are the true numbers of those calls' spots in the windows around it, and the suggested call's is at least the ratio times the flagged one's.
-- A known call is never flagged. Every other spot that has such a call nearby is reported, once. Identical records are each reported.
+- A bust's two counts are how often each call was really heard in the windows around the spot. The suggested call was heard at least the ratio times as often as the flagged one.
+- A known call is never flagged. Every other spot is flagged, once, if some call qualifies for it. Identical records are each flagged.
 - If several calls qualify, a known one goes ahead of any that isn't. After that, the one that was heard most is suggested, and then the first in ASCII order.
 - Busts come in order of time, then frequency, then call.
 - The sliding window's counts equal those from counting each spot's neighbours one by one.
@@ -72,25 +72,30 @@ The proofs cover every input, as long as memory doesn't run out.
 - In a file of the corrected spots, every byte but those of the fixed spots' calls is as it was.
 
 **The spot file:**
-- The writer lays out the header and each record as described above. The reader accepts every such file, and nothing else.
+- Spots are encoded with the header and records described above. Every such file can be read, and any other is refused.
 - Reading a record or a whole file and writing it back gives the same bytes, and any spots that are written read back the same, in the same order.
 - A valid file that's cut short anywhere is refused.
 - Decoding a file always finishes, and never panics.
 
 **The commands:**
-- `find` searches all the spots in the bytes that it read, with the settings that it was passed and the known calls that it read. If it succeeds, it has printed the table of just those busts. Reading the settings and the list of calls, and laying out the table, are only tested.
-- `fix` searches in the same way, and gives the writer just the corrected spots, and at least one. It only prints its table once the save has succeeded, and the table is of the rulings that it carried out. That it saves just what the writer returns is only tested.
-- `fix` writes only its output, and only after finding that it's neither FILE nor LIST, with the same limits as for `pack` below.
-- If `list` succeeds, it has printed the text of each record in the bytes that it read, followed by a line end, in the file's order and with nothing else. Identical records are each printed. What a record's text says, and that it's a single line, are only tested.
-- The reader of callsigns that `pack` uses accepts just those described above, in either case, and gives them in capitals. Picking the call out of its line is only tested.
-- `pack` writes nothing once a line has failed to parse, and only writes after finding that the output isn't its input file, whether that's named or redirected with `<`. Telling whether two files are one is only tested, and the file behind a pipe isn't protected.
-- Unless a line has parsed as a spot, `pack` writes nothing and fails. It always gives the writer at least one spot. That it saves just what the writer returns is only tested.
+- `find` and `fix` search every spot that they read, with the settings that they were passed and the known calls that they read.
+- If `find` succeeds, it has printed a table made from just the busts that it found.
+- `fix` passes just the corrected spots to be saved. It only prints its table once the save has succeeded, and makes it from the actions that it carried out.
+- If `list` succeeds, it has printed each record's text and a line end, in the file's order and with nothing else. Identical records are each printed.
+- A call that's given as text is accepted just if it's 1 to 16 letters, digits and slashes, and is turned into capitals. Picking the call out of its line is only tested.
+- `pack` writes nothing after a bad line. Neither `pack` nor `fix` saves a file with no spots, and `pack` fails if it has read none.
+- `pack` and `fix` write no file but their output, and only after checking that it isn't one of their inputs.
+
+**That last check has a gap.** It covers an input that's named, or redirected with `<` and not yet read from. It can't tell which file is behind a pipe, `<>` or an input that's been partly read. So `cat log.txt | out/bustfinder pack - -o log.txt` overwrites log.txt.
 
 ## What's only tested
-- Reading the command line. Each default is tested on both sides of its edge.
-- Splitting `pack`'s input into lines and fields, reading their times and numbers, and passing every line's spot to the writer.
-- Reading the list of known calls, and refusing one that has a bad line.
-- The text of the tables and summaries of `find` and `fix`, of `list`'s lines and of the messages, and the exit codes.
+- Reading the command line, and opening the files that it names. Each default is tested on both sides of its edge.
+- Splitting `pack`'s input into lines and fields, reading their times and numbers, and keeping every line's spot.
+- That every call in the list of known calls is read, and that a list with a bad line is refused. What's proved about known calls relies on that.
+- That the tables of `find` and `fix` have a row for each bust, with the right values, and that `list`'s text for a record is right and is a single line.
+- The summaries, the messages and the exit codes.
+- Telling whether two names lead to the same file.
+- That `pack` and `fix` save just the bytes that their spots were encoded to.
 - That `pack` and `fix` leave the old file or the new one after a kill, a power cut or a disk failure.
 - That a million spots give the expected busts and corrections. slow/many_busts.sh, which is run by hand, tries a file that's nearly all busts. Nothing is proved about speed or memory.
 
