@@ -1,6 +1,6 @@
 # Notes
 ## Open questions
-- **Should a known call be suggested even if it falls short of the ratio?** The ticket "Suggest a known call ahead of an unknown one" asks for any known call that "was heard" in the spot's windows. But SPEC.md and rule 2 say that a suggested call was heard at least the ratio times as often as the flagged one, and the ticket doesn't list that among the rules that it replaces. So rule 2 is kept, and a known call only goes first if it meets the ratio. Say that DL5X is heard once, DL5XY five times and the known DL5XZ four times. At a ratio of 5, DL5XY is still suggested, and `fix` writes it. Without rule 2, `fix` could change a call to a known one that was heard less often than it.
+None.
 
 ## Rules that must always hold
 1. A call is only ever flagged in favour of a different call exactly one edit away, never itself.
