@@ -664,3 +664,89 @@ test "whatever fails, fix leaves the old file or the new one" with scenarios {
     check_all_or_nothing("fix a.spots -r 2 -k known.txt -o log.spots", reads: ["list log.spots"])
   })
 }
+
+// At a ratio of 2, each band has a bust. On the last two, the suggested call is flagged as well.
+const four_band_log = """
+  2026-11-28T14:00:00Z 14025100 K1ABC 24 0
+  2026-11-28T14:00:01Z 14025200 K1ABD 4 0
+  2026-11-28T14:00:02Z 14025100 K1ABC 15 0
+  2026-11-28T14:00:10Z 7011000 W9XYZ 27 0
+  2026-11-28T14:00:11Z 7011000 W9XY 6.5 0
+  2026-11-28T14:00:12Z 7011100 W9XYZ 21 0
+  2026-11-28T14:00:20Z 21030000 DL5XA 3 0
+  2026-11-28T14:00:21Z 21030400 DL5XB 7 0
+  2026-11-28T14:00:22Z 21030400 DL5XB 8 0
+  2026-11-28T14:00:23Z 21030800 DL5XC 20 0
+  2026-11-28T14:00:24Z 21030800 DL5XC 19 0
+  2026-11-28T14:00:25Z 21030800 DL5XC 22 0
+  2026-11-28T14:00:26Z 21030800 DL5XC 18 0
+  2026-11-28T14:00:30Z 28020000 OK1RA 5 0
+  2026-11-28T14:00:31Z 28020299 OK1RB 12 0
+  2026-11-28T14:00:32Z 28020300 OK1RB 9 0
+  2026-11-28T14:00:33Z 28020800 OK1RC 25 0
+  2026-11-28T14:00:34Z 28020800 OK1RC 26 0
+  2026-11-28T14:00:35Z 28020800 OK1RC 23 0
+  2026-11-28T14:00:36Z 28020800 OK1RC 30 0
+
+  """
+
+// Adds `four_band_log`, packed in a.spots, and three lists, of which club has no calls.
+fn with_three_lists(scene: fn()) {
+  with_tool(() => {
+    write_file("mine", "K1ABD\n")
+    write_file("master", "W1AW\nw9xy\n")
+    write_file("club", "# nobody yet\n")
+    expect run_command("pack - -o a.spots", input: four_band_log) == CommandResult {}
+    scene()
+  })
+}
+
+test "a second list doesn't drop the first" with scenarios {
+  stdout = """
+    TIME                     HERTZ  SIGNAL  CALL   HEARD  LIKELY  HEARD
+    2026-11-28T14:00:20Z  21030000       3  DL5XA      1  DL5XB       2
+    2026-11-28T14:00:21Z  21030400       7  DL5XB      2  DL5XC       4
+    2026-11-28T14:00:22Z  21030400       8  DL5XB      2  DL5XC       4
+    2026-11-28T14:00:30Z  28020000       5  OK1RA      1  OK1RB       2
+
+    """
+  with_three_lists(() => {
+    expect run_command("find a.spots -r 2 -k - --known mine", input: "W9XY\nOK1RB\n")
+      == CommandResult { stdout, stderr: "4 suspected busts in 20 spots\n" }
+  })
+}
+
+test "fix doesn't overwrite any of its lists" with scenarios {
+  out = each("mine", "master")
+  with_three_lists(() => {
+    before = saved(out)
+    expect run_command("fix a.spots -k mine -k master -o {out}")
+      == refusal(2, "--out would overwrite the input")
+    expect saved(out) == before
+  })
+}
+
+test "each list is checked, and the one at fault is named" with scenarios {
+  (faulty, expected) = each(
+    ("club", refusal(1, "--known club: the list has no calls")),
+    ("log.txt", refusal(1, "--known log.txt: line 1: {spot_text.Problem.bad_call.message}")),
+    ("nothing", refusal(2, "\"nothing\": no such file or folder")),
+  )
+  lists = each("-k {faulty} -k master", "-k master -k {faulty}")
+  with_three_lists(() => {
+    expect run_command("find a.spots -r 2 {lists}") == expected
+    expect_fix_refused("a.spots -r 2 {lists}", expected)
+  })
+}
+
+test "only one input can be standard input, which is checked before any list" with scenarios {
+  (inputs, message) = each(
+    ("a.spots -k - -k -", "only one --known list can be standard input"),
+    ("a.spots -k club -k - -k mine -k -", "only one --known list can be standard input"),
+    ("- -k club -k - -k mine", "the spot file and --known can't both be standard input"),
+  )
+  with_three_lists(() => {
+    expect run_command("find {inputs}", input: "K1ABD\n") == refusal(2, message)
+    expect_fix_refused(inputs, refusal(2, message), "K1ABD\n")
+  })
+}
