@@ -750,3 +750,45 @@ test "only one input can be standard input, which is checked before any list" wi
     expect_fix_refused(inputs, refusal(2, message), "K1ABD\n")
   })
 }
+
+// These are the calls that are flagged in `four_band_log`.
+table ListedCall | call: Str {
+  k1abd          | "K1ABD"
+  w9xy           | "W9XY"
+  dl5xa          | "DL5XA"
+  dl5xb          | "DL5XB"
+  ok1ra          | "OK1RA"
+  ok1rb          | "OK1RB"
+}
+
+type FewCalls = List<ListedCall> where 1 <= it.size <= 3
+type FewLists = List<FewCalls> where 1 <= it.size <= 4
+
+test "a call on any list is spared, just as if the lists were joined" (
+  lists: FewLists,
+  piped: CallNumber,
+) with scenarios {
+  with_three_lists(() => {
+    var options = "", joined = "", input = ""
+    for at, calls in lists {
+      text = calls.map(listed => "{listed.call}\n").join("")
+      write_file("list{at}", text)
+      joined.add(text)
+      if at == piped { input.add(text) }
+      options.add(if at == piped { " --known -" } else { " -k list{at}" })
+    }
+
+    write_file("joined", joined)
+    expect run_command("find a.spots -r 2 {options}", input)
+      == run_command("find a.spots -r 2 -k joined")
+    expect run_command("fix a.spots -r 2 {options} -o b.spots", input)
+      == run_command("fix a.spots -r 2 -k joined -o c.spots")
+    expect saved("b.spots") == saved("c.spots")
+
+    after = run_command("list b.spots").stdout
+    for call in joined.lines() {
+      expect four_band_log.lines()
+        .all(line => after.contains(line) or not line.contains(" {call} "))
+    }
+  })
+}
