@@ -7,13 +7,13 @@ None.
 2. The suggested call was heard within the frequency and time windows at least the ratio times as often as the flagged one.
 3. The counts are the ones that I'd get by counting each spot's neighbours one by one.
 4. Reading a spot record and writing it back gives the same bytes.
-5. A known call is never flagged or changed. Every other spot that has such a call nearby is reported, once.
+5. A known call, which is one on any of the lists, is never flagged or changed. Every other spot that has such a call nearby is reported, once.
 6. A spot file that's cut short is refused, and never read as a shorter log.
 7. When `pack` or `fix` is given no spots, it fails and leaves its output as it was.
 8. `list` prints one line for each record, in the file's order, identical records too.
 9. `fix` changes only the calls of the spots that it reports as `fixed`, each to the call that its row suggests. Every other byte of the file is kept.
 10. `fix` never changes a spot where there's a tie or a chain.
-11. `fix` saves all of its output or none, and never over its spot file or its list of known calls.
+11. `fix` saves all of its output or none, and never over its spot file or any of its lists of known calls.
 
 ## Other rules
 - The offset is the receiver's own tuning error in hertz. It's stored and listed, but it doesn't move a spot's frequency, and neither it nor the signal strength decides what's flagged.

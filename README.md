@@ -15,6 +15,7 @@ That prints:
 ## Commands
 - `find FILE` counts the calls within `--hertz` above or below each spot, and within `--time` before or after it. It flags the spot if a call with one character changed, added or dropped was heard there at least `--ratio` times as often as the spot's own. Such a call *qualifies*. The values above are the defaults. A ratio has to be more than 1, and may have two decimal places.
 - `find FILE --known LIST`, or `-k`, never flags the calls in LIST. That's a text file of real calls, one to a line, in either case, with line ends, blank lines and comments as in `pack`. Spaces and tabs around a call don't matter, nor do repeats. The other spots are flagged just as they are without the list. **A bust that happens to spell a known call goes unreported.**
+  - `--known` can be repeated, and a call on any of the lists is known. Each list needs at least one call, and a message about a list names it.
   - If a known call qualifies, it's suggested ahead of any call that isn't known, even one that was heard more often. Of several known calls, the one that was heard most is suggested, and then the first in ASCII order.
   - **A known call has to meet the ratio too.** If none does, the spot gets the row and the action that it would without the list, so a suggested call needn't be known.
 - `fix FILE -o OUT` takes all of `find`'s options, flags the same spots with the same suggestions, and saves a corrected spot file. See below.
@@ -29,7 +30,7 @@ That prints:
 | `chain` | The suggested call isn't known, and a call one edit from it was heard at least the ratio times as often as it | is left |
 | `fixed` | Otherwise | gets the suggested call |
 
-OUT has all of FILE's records, in the same order, and only the calls of the `fixed` spots differ. It's saved whole or not at all, and can't be FILE or LIST, though see [the gap in that check](#whats-proved). `fix` then prints `find`'s table with an `ACTION` column, and a summary such as `fixed 2 of 4 suspected busts in 13 spots`.
+OUT has all of FILE's records, in the same order, and only the calls of the `fixed` spots differ. It's saved whole or not at all, and can't be FILE or any LIST, though see [the gap in that check](#whats-proved). `fix` then prints `find`'s table with an `ACTION` column, and a summary such as `fixed 2 of 4 suspected busts in 13 spots`.
 
 To edit a spot file in other ways, list it, filter the lines and pack them again:
 
@@ -37,7 +38,7 @@ To edit a spot file in other ways, list it, filter the lines and pack them again
 
 If `list` refuses the file, `pack` gets no spots and leaves it alone. But `pack` can't tell text that's cut short partway from a shorter log. If `list` or the filter is killed midway, `pack` may save just the spots that arrived, and exit with 0. To be safe from that, pack to a new name, and check that every command succeeded before you replace the old file.
 
-An input of `-` is standard input, which FILE and LIST can't both be. The exit code is 0 whether or not there are busts, and even if `fix` leaves some. It's 1 for a damaged file, a bad line, a list with no calls, or no spots to pack or fix. It's 2 for a bad option, an output that would overwrite an input, or a file that can't be read or written. A closed pipe, as after `| head`, ends it quietly with 141.
+An input of `-` is standard input, and only one input can be that. The exit code is 0 whether or not there are busts, and even if `fix` leaves some. It's 1 for a damaged file, a bad line, a list with no calls, or no spots to pack or fix. It's 2 for a bad option, an output that would overwrite an input, or a file that can't be read or written. A closed pipe, as after `| head`, ends it quietly with 141.
 
 The whole file is held in memory. On four cores, `find` took under two seconds and about 720 MB for a simulated contest of six million spots. It's slower when a busy call has many neighbours: a million spots of one call, with 767 similar calls in the file, took about ten seconds. `fix` does the same search and a little more. It took under a second for a contest of a million spots with 50,000 known calls, and about four seconds for six million.
 
@@ -78,7 +79,7 @@ The proofs cover every input, as long as memory doesn't run out.
 - Decoding a file always finishes, and never panics.
 
 **The commands:**
-- `find` and `fix` search every spot that they read, with the settings that they were passed and the known calls that they read.
+- `find` and `fix` search every spot that they read, with the settings that they were passed. They read every list that they were passed, and each call that they read there counts as known.
 - If `find` succeeds, it has printed a table made from just the busts that it found.
 - `fix` passes just the corrected spots to be saved. It only prints its table once the save has succeeded, and makes it from the actions that it carried out.
 - If `list` succeeds, it has printed each record's text and a line end, in the file's order and with nothing else. Identical records are each printed.
@@ -91,7 +92,7 @@ The proofs cover every input, as long as memory doesn't run out.
 ## What's only tested
 - Reading the command line, and opening the files that it names. Each default is tested on both sides of its edge.
 - Splitting `pack`'s input into lines and fields, reading their times and numbers, and keeping every line's spot.
-- That every call in the list of known calls is read, and that a list with a bad line is refused. What's proved about known calls relies on that.
+- That every call in a list of known calls is read, and that a list with a bad line is refused. What's proved about known calls relies on that.
 - That the tables of `find` and `fix` have a row for each bust, with the right values, and that `list`'s text for a record is right and is a single line.
 - The summaries, the messages and the exit codes.
 - Telling whether two names lead to the same file.

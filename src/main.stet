@@ -21,10 +21,10 @@ type Command =
   | list(file: cli.FileOrDash)               // print a spot file as lines of text
 
 data Find {
-  hertz: u64 = 500,        // how far to look above and below a spot's frequency
-  time: Duration = 10m,    // how far to look before and after it, such as 90s or 2h
-  ratio: Ratio = 5,        // how many times as often the other call has to be heard
-  known: cli.FileOrDash?,  // a file of real calls, one to a line: never flagged, suggested first
+  hertz: u64 = 500,             // how far to look above and below a spot's frequency
+  time: Duration = 10m,         // how far to look before and after it, such as 90s or 2h
+  ratio: Ratio = 5,             // how many times as often the other call has to be heard
+  known: List<cli.FileOrDash>,  // real calls, one to a line: never flagged, suggested first
 }
 
 // Spots are a whole number of seconds apart, so dropping a fraction changes nothing.
@@ -49,9 +49,10 @@ type Refusal =
   | bad_line(Int, spot_text.Problem)
   | no_spots
   | out_is_input
-  | bad_known_call(line_number: Int)
-  | no_known_calls
+  | bad_known_call(list_name: Text, line_number: Int)
+  | no_known_calls(list_name: Text)
   | stdin_twice
+  | stdin_for_two_lists
 
 // Whether the system has said that this path doesn't lead to the input, however that arrives.
 spec fn is_known_apart(path: Path, lines: cli.FileOrDash) -> Bool {
@@ -131,20 +132,39 @@ fn read_spots(file: cli.FileOrDash) -> List<Spot> {
 
 const spaces_and_tabs = ascii_set(" \t")
 
-// Returns no calls if the operator gave no list.
-fn read_known(file: cli.FileOrDash, options: Find) -> Set<Call> {
-  claim if succeeds { result.is_empty() == (options.known is none) }
+fn read_list(listed: cli.FileOrDash) -> Set<Call> {
+  claim if succeeds { not result.is_empty() }
 
-  var known = Set<Call>()
-  listed = options.known else return known
-  if listed.path() is none and file.path() is none { fail Refusal.stdin_twice }
+  var calls = Set<Call>()
   each_entry(listed, (line_number, line) => {
-    call =
-      Call.parse(line.trim_chars(spaces_and_tabs)) else fail Refusal.bad_known_call(line_number)
-    known.add(call)
+    call = Call.parse(line.trim_chars(spaces_and_tabs))
+      else fail Refusal.bad_known_call(listed.text(), line_number)
+    calls.add(call)
   })
 
-  if known.is_empty() { fail Refusal.no_known_calls }
+  if calls.is_empty() { fail Refusal.no_known_calls(listed.text()) }
+  calls
+}
+
+// Returns the calls that are on any of the operator's lists.
+fn read_known(file: cli.FileOrDash, options: Find) -> Set<Call> {
+  claim if succeeds { result.is_empty() == options.known.is_empty() }
+
+  // Each list is read, and none of its calls is dropped.
+  claim if succeeds {
+    every listed in options.known {
+      any read_list(asked) returned calls {
+        identical(asked, listed) and every call in calls { result.has(call) }
+      }
+    }
+  }
+
+  dashes = options.known.count(listed => listed.path() is none)
+  if dashes > 0 and file.path() is none { fail Refusal.stdin_twice }
+  if dashes > 1 { fail Refusal.stdin_for_two_lists }
+
+  var known = Set<Call>()
+  for listed in options.known { known.add_all(read_list(listed)) }
   known
 }
 
@@ -185,12 +205,12 @@ fn fix(file: cli.FileOrDash, options: Find, out: cli.File) {
       and times == options.ratio
   }
 
-  // It writes just the output, which is neither of its inputs.
+  // It writes just the output, which is none of its inputs.
   claim never uses files except [files.read, io.save_or_print]
   claim before io.save_or_print(path, _) {
     path == out.path()
       and is_known_apart(out.path(), file)
-      and if options.known is some(listed) { is_known_apart(out.path(), listed) }
+      and every listed in options.known { is_known_apart(out.path(), listed) }
   }
 
   // It saves the spots with the rulings carried out, and only then prints those same rulings.
@@ -207,7 +227,10 @@ fn fix(file: cli.FileOrDash, options: Find, out: cli.File) {
   claim if succeeds { print_rulings returned _ }
 
   if is_input(out.path(), file) { fail Refusal.out_is_input }
-  if options.known is some(listed) and is_input(out.path(), listed) { fail Refusal.out_is_input }
+  for listed in options.known {
+    if is_input(out.path(), listed) { fail Refusal.out_is_input }
+  }
+
   known = read_known(file, options)
   spots = read_spots(file)
   if spots.is_empty() { fail Refusal.no_spots }
@@ -258,10 +281,11 @@ fn main() -> u8 {
       Refusal(:bad_line(number, problem)) => complain(1, "line {number}: {problem.message}")
       Refusal(:no_spots) => complain(1, "the input has no spots")
       Refusal(:out_is_input) => complain(2, "--out would overwrite the input")
-      Refusal(:bad_known_call(number)) =>
-        complain(1, "--known: line {number}: {spot_text.Problem.bad_call.message}")
-      Refusal(:no_known_calls) => complain(1, "--known: the list has no calls")
+      Refusal(:bad_known_call(name, number)) =>
+        complain(1, "--known {name}: line {number}: {spot_text.Problem.bad_call.message}")
+      Refusal(:no_known_calls(name)) => complain(1, "--known {name}: the list has no calls")
       Refusal(:stdin_twice) => complain(2, "the spot file and --known can't both be standard input")
+      Refusal(:stdin_for_two_lists) => complain(2, "only one --known list can be standard input")
       io.Error(e) => complain(2, "{e}")
     }
   }

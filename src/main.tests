@@ -374,7 +374,10 @@ test "find spares the known calls, and still flags the other spots" with scenari
 }
 
 fn bad_known_call(line_number: Int) -> CommandResult {
-  refusal(1, "--known: line {line_number}: expected a call of 1 to 16 letters, digits and slashes")
+  refusal(
+    1,
+    "--known -: line {line_number}: expected a call of 1 to 16 letters, digits and slashes",
+  )
 }
 
 test "every known call is read and every line is counted, however the lines end" with scenarios {
@@ -399,7 +402,7 @@ test "a list that has no calls, is missing or shares standard input is refused" 
   with_mixed_log(() => {
     for calls in ["", "# real stations\r\n \t\n\n#K1ABC"] {
       expect run_command("find a.spots -k -", input: calls)
-        == refusal(1, "--known: the list has no calls")
+        == refusal(1, "--known -: the list has no calls")
     }
 
     expect run_command("find a.spots -k nothing")
@@ -626,7 +629,7 @@ test "fix writes nothing if it can't use the list of known calls" with scenarios
       bad_known_call(3),
       "# real stations\nW9XYZ\nK1ABC K1ABD\n",
     )
-    expect_fix_refused("a.spots -k -", refusal(1, "--known: the list has no calls"), "# none\n")
+    expect_fix_refused("a.spots -k -", refusal(1, "--known -: the list has no calls"), "# none\n")
     expect_fix_refused("a.spots -k nothing", refusal(2, "\"nothing\": no such file or folder"))
     expect_fix_refused(
       "- -k -",

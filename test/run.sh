@@ -54,8 +54,9 @@ expect_text list_err 'but 33 bytes follow'
 expect_text err 'no spots'
 cmp damaged.spots edited.spots
 
-# fix spares both of its inputs, however they arrive and whatever the output calls them.
+# fix spares all of its inputs, however they arrive and whatever the output calls them.
 echo K1ABC > known.txt
+echo W1AW > master.txt
 for victim in log.spots known.txt; do
   cp "$victim" original
   ln -sf "$victim" soft_link
@@ -63,7 +64,7 @@ for victim in log.spots known.txt; do
   for input in "$victim" /dev/stdin -; do
     case $victim in
       log.spots) set -- "$input" -k known.txt ;;
-      known.txt) set -- log.spots -k "$input" ;;
+      known.txt) set -- log.spots -k "$input" -k master.txt ;;
     esac
     for output in "$victim" soft_link hard_link; do
       expect_exit 2 "$PROGRAM" fix "$@" -o "$output" < "$victim"
@@ -79,6 +80,9 @@ expect_exit 0 "$PROGRAM" fix - -k known.txt -o fixed.spots < log.spots
 expect_exit 0 "$PROGRAM" fix log.spots -k - -o fixed.spots < known.txt
 expect_text err 'fixed 0 of 0 suspected busts in 1 spot'
 cmp log.spots fixed.spots
+
+# The limits in package.stet let every list be read, however its option is spelled.
+expect_exit 0 "$PROGRAM" find log.spots -kknown.txt --known=master.txt --known original
 
 expect_exit 2 "$PROGRAM" list missing
 expect_text err 'no such file or folder'
