@@ -795,3 +795,11 @@ test "a call on any list is spared, just as if the lists were joined" (
     }
   })
 }
+
+test "fix refuses to write its spots where its table or its summary goes" with scenarios {
+  out = each("/dev/stdout", "/dev/stderr")
+  with_three_lists(() => {
+    expect run_command("fix a.spots -r 2 -o {out}")
+      == refusal(2, "--out can't be standard output or standard error")
+  })
+}
