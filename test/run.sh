@@ -81,6 +81,46 @@ expect_exit 0 "$PROGRAM" fix log.spots -k - -o fixed.spots < known.txt
 expect_text err 'fixed 0 of 0 suspected busts in 1 spot'
 cmp log.spots fixed.spots
 
+# fix refuses an output that's where it prints, whatever that's called and whatever kind of file.
+refusal="bustfinder: --out can't be standard output or standard error"
+for stream in stdout stderr; do
+  case $stream in
+    stdout) fd=1 other=2 ;;
+    stderr) fd=2 other=1 ;;
+  esac
+  : > sink
+  ln -f sink hard_link
+  ln -sf sink soft_link
+  ln -sf "/dev/$stream" stream_link
+  for output in "/dev/$stream" "/dev/fd/$fd" /dev/fd/3 stream_link sink soft_link hard_link; do
+    run="\"\$PROGRAM\" fix log.spots -o $output"
+    for way in "$fd> sink" "$fd>> sink" "$fd<> sink"; do
+      : > sink
+      expect_exit 2 sh -c "$run $way 3>&$fd"
+      test "$(cat sink out err)" = "$refusal"
+    done
+
+    case $output in sink | soft_link | hard_link) continue ;; esac
+    test "$(sh -c "$run 3>&$fd $other> out" 2>&1; echo $? > code; cat out)" = "$refusal"
+    test "$(cat code)" = 2
+  done
+done
+
+# A terminal has one more name. This gives fix a terminal of its own.
+for output in /dev/stdout /dev/tty '"$(tty)"'; do
+  expect_exit 2 script -qec "\"\$PROGRAM\" fix log.spots -o $output" /dev/null < /dev/null
+  test "$(tr -d '\r' < out)" = "$refusal"
+done
+
+# A dry run always works, and so does a pipe that fix doesn't print to.
+ln -s /dev/null null_link
+for output in /dev/null null_link; do
+  expect_exit 0 "$PROGRAM" fix log.spots -o "$output"
+  expect_text err 'fixed 0 of 0'
+  "$PROGRAM" fix log.spots -o "$output" > /dev/null 2>&1
+done
+"$PROGRAM" fix log.spots -o /dev/fd/3 3>&1 > out 2> err | cmp - log.spots
+
 # The limits in package.stet let every list be read, however its option is spelled.
 expect_exit 0 "$PROGRAM" find log.spots -kknown.txt --known=master.txt --known original
 
