@@ -14,6 +14,7 @@ None.
 9. `fix` changes only the calls of the spots that it reports as `fixed`, each to the call that its row suggests. Every other byte of the file is kept.
 10. `fix` never changes a spot where there's a tie or a chain.
 11. `fix` saves all of its output or none, and never over its spot file or any of its lists of known calls.
+12. `fix` never writes its spots where its standard output or standard error goes, unless that's /dev/null.
 
 ## Other rules
 - The offset is the receiver's own tuning error in hertz. It's stored and listed, but it doesn't move a spot's frequency, and neither it nor the signal strength decides what's flagged.
@@ -32,4 +33,4 @@ None.
 - A comment in a list of known calls needs a line of its own. `K1ABC # Bob` is a bad line.
 - `fix` judges every spot on the file as it was read. So running it again on its own output may find and fix more.
 - `fix` prints its table after it has saved its output. So if the table can't be printed, the exit code isn't 0, but the output is already the new one.
-- `fix` writes to a pipe or a device as `pack` does. With `-o /dev/stdout`, any table follows the spots in the same stream, and the result isn't a valid spot file.
+- `fix` writes to a pipe or a device as `pack` does, unless it prints there too. After `> /dev/null`, `-o /dev/stdout` is a dry run too.

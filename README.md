@@ -30,7 +30,7 @@ That prints:
 | `chain` | The suggested call isn't known, and a call one edit from it was heard at least the ratio times as often as it | is left |
 | `fixed` | Otherwise | gets the suggested call |
 
-OUT has all of FILE's records, in the same order, and only the calls of the `fixed` spots differ. It's saved whole or not at all, and can't be FILE or any LIST, though see [the gap in that check](#whats-proved). `fix` then prints `find`'s table with an `ACTION` column, and a summary such as `fixed 2 of 4 suspected busts in 13 spots`.
+OUT has all of FILE's records, in the same order, and only the calls of the `fixed` spots differ. It's saved whole or not at all, and can't be FILE or any LIST, though see [the gap in that check](#whats-proved). `fix` then prints `find`'s table with an `ACTION` column, and a summary such as `fixed 2 of 4 suspected busts in 13 spots`. So OUT can't be where standard output or standard error goes, under any name. `-o /dev/null` always works, as a dry run.
 
 To edit a spot file in other ways, list it, filter the lines and pack them again:
 
@@ -38,7 +38,7 @@ To edit a spot file in other ways, list it, filter the lines and pack them again
 
 If `list` refuses the file, `pack` gets no spots and leaves it alone. But `pack` can't tell text that's cut short partway from a shorter log. If `list` or the filter is killed midway, `pack` may save just the spots that arrived, and exit with 0. To be safe from that, pack to a new name, and check that every command succeeded before you replace the old file.
 
-An input of `-` is standard input, and only one input can be that. The exit code is 0 whether or not there are busts, and even if `fix` leaves some. It's 1 for a damaged file, a bad line, a list with no calls, or no spots to pack or fix. It's 2 for a bad option, an output that would overwrite an input, or a file that can't be read or written. A closed pipe, as after `| head`, ends it quietly with 141.
+An input of `-` is standard input, and only one input can be that. The exit code is 0 whether or not there are busts, and even if `fix` leaves some. It's 1 for a damaged file, a bad line, a list with no calls, or no spots to pack or fix. It's 2 for a bad option, an output that's refused, or a file that can't be read or written. A closed pipe, as after `| head`, ends it quietly with 141.
 
 The whole file is held in memory. On four cores, `find` took under two seconds and about 720 MB for a simulated contest of six million spots. It's slower when a busy call has many neighbours: a million spots of one call, with 767 similar calls in the file, took about ten seconds. `fix` does the same search and a little more. It took under a second for a contest of a million spots with 50,000 known calls, and about four seconds for six million.
 
@@ -95,7 +95,7 @@ The proofs cover every input, as long as memory doesn't run out.
 - That every call in a list of known calls is read, and that a list with a bad line is refused. What's proved about known calls relies on that.
 - That the tables of `find` and `fix` have a row for each bust, with the right values, and that `list`'s text for a record is right and is a single line.
 - The summaries, the messages and the exit codes.
-- Telling whether two names lead to the same file.
+- Telling whether two names lead to the same file, and that `fix` refuses an OUT that it prints to.
 - That `pack` and `fix` save just the bytes that their spots were encoded to.
 - That `pack` and `fix` leave the old file or the new one after a kill, a power cut or a disk failure.
 - That a million spots give the expected busts and corrections. slow/many_busts.sh, which is run by hand, tries a file that's nearly all busts. Nothing is proved about speed or memory.

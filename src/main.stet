@@ -2,6 +2,7 @@
 import cli
 import io
 import system { Stdin }
+import unix { Terminal }
 import ./busts { Ratio, Ruling, find_busts, rule_on_busts }
 import ./callsign { Call }
 import ./corrections { corrected, is_corrected }
@@ -49,6 +50,7 @@ type Refusal =
   | bad_line(Int, spot_text.Problem)
   | no_spots
   | out_is_input
+  | out_is_standard_stream
   | bad_known_call(list_name: Text, line_number: Int)
   | no_known_calls(list_name: Text)
   | stdin_twice
@@ -73,6 +75,18 @@ fn is_input(path: Path, lines: cli.FileOrDash) -> Bool {
   if lines.path() is some(input) { return io.is_same_file(input, path) }
   :ok(redirected) = Stdin.stat_file() else return false
   io.stat(path) is some(file) and file.is_same_file(redirected)
+}
+
+// Whether standard output or standard error goes to this file, pipe or device.
+fn is_standard_stream(path: Path) -> Bool {
+  // A save prints to these even on a machine that has no such files.
+  if path.display() is "/dev/stdout" | "/dev/fd/1" | "/dev/stderr" { return true }
+  if io.is_same_file(path, "/dev/stdout") or io.is_same_file(path, "/dev/stderr") { return true }
+
+  // /dev/tty stands for the terminal, though it's a device of its own.
+  (Terminal.is_terminal(:output) or Terminal.is_terminal(:error))
+    and io.stat(path)?.kind == :char_device
+    and io.real_path(path) == "/dev/tty"
 }
 
 // Passes on each line that isn't blank or a comment, with its number in the file.
@@ -231,6 +245,11 @@ fn fix(file: cli.FileOrDash, options: Find, out: cli.File) {
     if is_input(out.path(), listed) { fail Refusal.out_is_input }
   }
 
+  // The table or the summary would be mixed in with the spots, which only a dry run can afford.
+  if is_standard_stream(out.path()) and not io.is_same_file(out.path(), "/dev/null") {
+    fail Refusal.out_is_standard_stream
+  }
+
   known = read_known(file, options)
   spots = read_spots(file)
   if spots.is_empty() { fail Refusal.no_spots }
@@ -281,6 +300,8 @@ fn main() -> u8 {
       Refusal(:bad_line(number, problem)) => complain(1, "line {number}: {problem.message}")
       Refusal(:no_spots) => complain(1, "the input has no spots")
       Refusal(:out_is_input) => complain(2, "--out would overwrite the input")
+      Refusal(:out_is_standard_stream) =>
+        complain(2, "--out can't be standard output or standard error")
       Refusal(:bad_known_call(name, number)) =>
         complain(1, "--known {name}: line {number}: {spot_text.Problem.bad_call.message}")
       Refusal(:no_known_calls(name)) => complain(1, "--known {name}: the list has no calls")

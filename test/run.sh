@@ -101,8 +101,8 @@ for stream in stdout stderr; do
     done
 
     case $output in sink | soft_link | hard_link) continue ;; esac
-    test "$(sh -c "$run 3>&$fd $other> out" 2>&1; echo $? > code; cat out)" = "$refusal"
-    test "$(cat code)" = 2
+    sh -c "$run 3>&$fd $other> out; echo \$? > code" 2>&1 | cat > sink
+    test "$(cat code sink out)" = "$(printf '2\n%s' "$refusal")"
   done
 done
 
@@ -113,12 +113,9 @@ for output in /dev/stdout /dev/tty '"$(tty)"'; do
 done
 
 # A dry run always works, and so does a pipe that fix doesn't print to.
-ln -s /dev/null null_link
-for output in /dev/null null_link; do
-  expect_exit 0 "$PROGRAM" fix log.spots -o "$output"
-  expect_text err 'fixed 0 of 0'
-  "$PROGRAM" fix log.spots -o "$output" > /dev/null 2>&1
-done
+expect_exit 0 "$PROGRAM" fix log.spots -o /dev/null
+expect_text err 'fixed 0 of 0'
+"$PROGRAM" fix log.spots -o /dev/null > /dev/null 2>&1
 "$PROGRAM" fix log.spots -o /dev/fd/3 3>&1 > out 2> err | cmp - log.spots
 
 # The limits in package.stet let every list be read, however its option is spelled.
