@@ -803,3 +803,21 @@ test "fix refuses to write its spots where its table or its summary goes" with s
       == refusal(2, "--out can't be standard output or standard error")
   })
 }
+
+fn not_a_spot_file() -> CommandResult {
+  refusal(2, "--out would overwrite something that isn't a spot file")
+}
+
+test "text that arrives by a pipe isn't overwritten" with scenarios {
+  (command, path) = each(("pack -", "log.txt"), ("pack -", "mine"), ("fix a.spots -k -", "mine"))
+  with_three_lists(() => {
+    before = saved(path)
+    expect run_command("{command} -o {path}", input: before) == not_a_spot_file()
+    expect saved(path) == before
+  })
+}
+
+test "an output that holds text is refused before any input is read" with scenarios {
+  command = each("pack nothing", "pack club", "fix nothing", "fix log.txt", "fix a.spots -k club")
+  with_three_lists(() => { expect run_command("{command} -o mine") == not_a_spot_file() })
+}

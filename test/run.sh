@@ -41,6 +41,13 @@ for output in new.spots original.txt; do
 done
 "$PROGRAM" pack - -o /dev/stdout < log.txt | cmp - log.spots
 
+# Text is kept even if nothing shows that it's the input.
+{ echo '# header'; cat log.txt; } > headed.txt
+cp headed.txt original
+(read -r header; expect_exit 2 "$PROGRAM" pack - -o headed.txt) < headed.txt
+expect_text err "would overwrite something that isn't a spot file"
+cmp original headed.txt
+
 head -c 40 log.spots > short.spots
 expect_exit 1 "$PROGRAM" list short.spots
 expect_text err 'but 24 bytes follow'
