@@ -46,6 +46,27 @@ Output is cli.Cli { out as "-o --out" }
 // No command makes a spot file with no spots, since that could take the place of one that has some.
 claim before spot_file.encode(spots) { spots.size > 0 }
 
+// No command replaces a file unless it's empty or begins as a spot file does.
+claim before io.save_or_print(out, _) { out is some(path) and is_known_replaceable(path) }
+claim never uses files except [files.read, io.save_or_print]
+
+// Whether the system has said that a save to this path would replace no file, or an empty one, or
+// one that begins as a spot file does.
+spec fn is_known_replaceable(path: Path) -> Bool {
+  (any io.stat(asked) returned found {
+    asked == path and if found is some(file) { file.kind != :file or file.size == 0 }
+  })
+    or (any io.File.read_exact(file, at, _) returned start {
+      file.name == path.display() and at == 0 and start is some(bytes) and bytes == "SKIMSPT1".bytes
+    })
+    or (is_link_to_stream(path) returned true)
+}
+
+// A save writes through such a link, as it does to /dev/stdout, and doesn't replace the file.
+fn is_link_to_stream(path: Path) -> Bool {
+  io.stat_no_follow(path)?.kind == :link and is_standard_stream(path)
+}
+
 type Refusal =
   | bad_line(Int, spot_text.Problem)
   | no_spots

@@ -821,3 +821,27 @@ test "an output that holds text is refused before any input is read" with scenar
   command = each("pack nothing", "pack club", "fix nothing", "fix log.txt", "fix a.spots -k club")
   with_three_lists(() => { expect run_command("{command} -o mine") == not_a_spot_file() })
 }
+
+type MagicBytes = Int where 0 <= it <= 8
+
+test "a file is replaced just if it's empty or begins as a spot file does" (
+  shared_bytes: MagicBytes,
+  rest: List<u8>,
+) with scenarios {
+  with_tool(() => {
+    for contents in [
+      copy "SKIMSPT1".bytes[..shared_bytes],
+      concat(["SKIMSPT1"[..shared_bytes], rest]),
+    ] {
+      for command in ["pack log.txt", "fix log.spots"] {
+        write_file("out", contents)
+        run = run_command("{command} -o out")
+        if contents.is_empty() or contents.starts_with("SKIMSPT1") {
+          expect run.exit_code == 0 and saved("out") == saved("log.spots")
+        } else {
+          expect run == not_a_spot_file() and saved("out") == contents
+        }
+      }
+    }
+  })
+}
