@@ -13,8 +13,9 @@ None.
 8. `list` prints one line for each record, in the file's order, identical records too.
 9. `fix` changes only the calls of the spots that it reports as `fixed`, each to the call that its row suggests. Every other byte of the file is kept.
 10. `fix` never changes a spot where there's a tie or a chain.
-11. `fix` saves all of its output or none, and never over its spot file or any of its lists of known calls.
+11. `fix` saves all of its output or none. Neither it nor `pack` saves over an input that's named or redirected with `<`. A spot file that arrives by a pipe, by `<>` or partly read may still be replaced.
 12. `fix` never writes its spots where its standard output or standard error goes, unless that's /dev/null.
+13. `pack` and `fix` never replace a file unless it's empty or begins as a spot file does.
 
 ## Other rules
 - The offset is the receiver's own tuning error in hertz. It's stored and listed, but it doesn't move a spot's frequency, and neither it nor the signal strength decides what's flagged.
@@ -28,7 +29,9 @@ None.
 - `pack` rounds a signal strength or an offset to the nearest 16-bit float, and refuses one beyond ±65504, an infinity or a NaN. Another program's file may hold those last two, and `find`, `fix` and `list` accept it.
 - `pack` may round through a 64-bit float. So a number that's within about a part in 10^16 of halfway between two 16-bit floats may count as halfway, as 1.000488281250000000001 does, which is stored as 1 and not 1.001.
 - A spot file with a count of zero is valid, and `find` and `list` open it, though `pack` doesn't make one and `fix` refuses one.
-- One bad line or record refuses the whole input. `pack` and `fix` then leave their output as it was, and they never overwrite an input that's named on the command line or redirected with `<`. They can't tell which file is behind a pipe, `<>` or an input that's been partly read.
+- One bad line or record refuses the whole input. `pack` and `fix` then leave their output as it was.
+- An output that's an input is refused as that, ahead of any other fault in it. One that has bytes but can't be read is refused too, since it may not be a spot file.
+- `pack -o /dev/stdout` writes to the stream wherever the shell has sent it, even after `>>` or `1<>` on a file of text.
 - A known call's spots still count, so it can be suggested, tie with another call or make a chain. When a known call is suggested, only another known call can tie with it. The list has no say in whether a call that isn't on it is flagged.
 - A comment in a list of known calls needs a line of its own. `K1ABC # Bob` is a bad line.
 - `fix` judges every spot on the file as it was read. So running it again on its own output may find and fix more.

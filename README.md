@@ -30,7 +30,9 @@ That prints:
 | `chain` | The suggested call isn't known, and a call one edit from it was heard at least the ratio times as often as it | is left |
 | `fixed` | Otherwise | gets the suggested call |
 
-OUT has all of FILE's records, in the same order, and only the calls of the `fixed` spots differ. It's saved whole or not at all, and can't be FILE or any LIST, though see [the gap in that check](#whats-proved). `fix` then prints `find`'s table with an `ACTION` column, and a summary such as `fixed 2 of 4 suspected busts in 13 spots`. So OUT can't be where standard output or standard error goes, under any name. `-o /dev/null` always works, as a dry run.
+OUT has all of FILE's records, in the same order, and only the calls of the `fixed` spots differ. It's saved whole or not at all. `fix` then prints `find`'s table with an `ACTION` column, and a summary such as `fixed 2 of 4 suspected busts in 13 spots`. So OUT can't be where standard output or standard error goes, under any name. `-o /dev/null` always works, as a dry run.
+
+`pack` and `fix` refuse an output that's one of their inputs. They only replace a regular file if it's empty or begins with `SKIMSPT1`, which they check before reading any input, and again before saving. **A spot file that arrives by a pipe, by `<>` or partly read may still be replaced,** as in `cat a.spots | out/bustfinder fix - -o a.spots`.
 
 To edit a spot file in other ways, list it, filter the lines and pack them again:
 
@@ -85,9 +87,8 @@ The proofs cover every input, as long as memory doesn't run out.
 - If `list` succeeds, it has printed each record's text and a line end, in the file's order and with nothing else. Identical records are each printed.
 - A call that's given as text is accepted just if it's 1 to 16 letters, digits and slashes, and is turned into capitals. Picking the call out of its line is only tested.
 - `pack` writes nothing after a bad line. Neither `pack` nor `fix` saves a file with no spots, and `pack` fails if it has read none.
-- `pack` and `fix` write no file but their output, and only after checking that it isn't one of their inputs.
-
-**That last check has a gap.** It covers an input that's named, or redirected with `<` and not yet read from. It can't tell which file is behind a pipe, `<>` or an input that's been partly read. So `cat log.txt | out/bustfinder pack - -o log.txt` overwrites log.txt.
+- `pack` and `fix` write no file but their output, and only after checking that it isn't one of their inputs. That covers an input that's named, or redirected with `<` and not yet read from.
+- They only save after seeing that the output is missing, empty or not a regular file, or that it begins with `SKIMSPT1`. The exception is a link to standard output or standard error, which is written to and not replaced. Recognizing one is only tested.
 
 ## What's only tested
 - Reading the command line, and opening the files that it names. Each default is tested on both sides of its edge.
@@ -96,6 +97,7 @@ The proofs cover every input, as long as memory doesn't run out.
 - That the tables of `find` and `fix` have a row for each bust, with the right values, and that `list`'s text for a record is right and is a single line.
 - The summaries, the messages and the exit codes.
 - Telling whether two names lead to the same file, and that `fix` refuses an OUT that it prints to.
+- That the output is looked at both before reading and before saving. What another program puts there during the save itself is lost.
 - That `pack` and `fix` save just the bytes that their spots were encoded to.
 - That `pack` and `fix` leave the old file or the new one after a kill, a power cut or a disk failure.
 - That a million spots give the expected busts and corrections. slow/many_busts.sh, which is run by hand, tries a file that's nearly all busts. Nothing is proved about speed or memory.

@@ -62,16 +62,12 @@ spec fn is_known_replaceable(path: Path) -> Bool {
     or (is_link_to_stream(path) returned true)
 }
 
-// A save writes through such a link, as it does to /dev/stdout, and doesn't replace the file.
-fn is_link_to_stream(path: Path) -> Bool {
-  io.stat_no_follow(path)?.kind == :link and is_standard_stream(path)
-}
-
 type Refusal =
   | bad_line(Int, spot_text.Problem)
   | no_spots
   | out_is_input
   | out_is_standard_stream
+  | out_is_not_spots
   | bad_known_call(list_name: Text, line_number: Int)
   | no_known_calls(list_name: Text)
   | stdin_twice
@@ -93,6 +89,8 @@ spec fn is_known_apart(path: Path, lines: cli.FileOrDash) -> Bool {
 
 // The input may be named, or redirected as in `pack - < FILE`. Where a pipe leads can't be told.
 fn is_input(path: Path, lines: cli.FileOrDash) -> Bool {
+  claim if succeeds and not result { is_known_apart(path, lines) }
+
   if lines.path() is some(input) { return io.is_same_file(input, path) }
   :ok(redirected) = Stdin.stat_file() else return false
   io.stat(path) is some(file) and file.is_same_file(redirected)
@@ -108,6 +106,20 @@ fn is_standard_stream(path: Path) -> Bool {
   (Terminal.is_terminal(:output) or Terminal.is_terminal(:error))
     and io.stat(path)?.kind == :char_device
     and io.real_path(path) == "/dev/tty"
+}
+
+// A save writes through such a link, as it does to /dev/stdout, and doesn't replace the file.
+fn is_link_to_stream(path: Path) -> Bool {
+  io.stat_no_follow(path)?.kind == :link and is_standard_stream(path)
+}
+
+fn check_replaceable(path: Path) {
+  claim if succeeds { is_known_replaceable(path) }
+
+  file = io.stat(path) else return
+  if file.kind != :file or file.size == 0 or is_link_to_stream(path) { return }
+  start = io.open(path).read_exact(0, spot_file.magic.size) else fail Refusal.out_is_not_spots
+  if start != spot_file.magic.bytes { fail Refusal.out_is_not_spots }
 }
 
 // Passes on each line that isn't blank or a comment, with its number in the file.
@@ -127,6 +139,8 @@ fn save_spots(out: cli.File, spots: [Spot]) {
   claim before spot_file.encode(encoded) { encoded == spots }
   claim if succeeds { io.save_or_print returned _ }
 
+  // The output may have been filled since the command began, as by `tee` in its pipeline.
+  check_replaceable(out.path())
   io.save_or_print(out.path(), add => add(spot_file.encode(spots)))
 }
 
@@ -144,6 +158,7 @@ fn pack(lines: cli.FileOrDash, out: cli.File) {
   claim if succeeds { spot_text.parse returned _ }
 
   if is_input(out.path(), lines) { fail Refusal.out_is_input }
+  check_replaceable(out.path())
 
   var spots = List<Spot>()
   each_entry(lines, (line_number, line) => {
@@ -262,7 +277,9 @@ fn fix(file: cli.FileOrDash, options: Find, out: cli.File) {
   claim if succeeds { print_rulings returned _ }
 
   if is_input(out.path(), file) { fail Refusal.out_is_input }
-  for listed in options.known {
+  for at, listed in options.known {
+    invariant every done in 0..at { is_known_apart(out.path(), options.known[done]) }
+
     if is_input(out.path(), listed) { fail Refusal.out_is_input }
   }
 
@@ -271,6 +288,7 @@ fn fix(file: cli.FileOrDash, options: Find, out: cli.File) {
     fail Refusal.out_is_standard_stream
   }
 
+  check_replaceable(out.path())
   known = read_known(file, options)
   spots = read_spots(file)
   if spots.is_empty() { fail Refusal.no_spots }
@@ -323,6 +341,8 @@ fn main() -> u8 {
       Refusal(:out_is_input) => complain(2, "--out would overwrite the input")
       Refusal(:out_is_standard_stream) =>
         complain(2, "--out can't be standard output or standard error")
+      Refusal(:out_is_not_spots) =>
+        complain(2, "--out would overwrite something that isn't a spot file")
       Refusal(:bad_known_call(name, number)) =>
         complain(1, "--known {name}: line {number}: {spot_text.Problem.bad_call.message}")
       Refusal(:no_known_calls(name)) => complain(1, "--known {name}: the list has no calls")

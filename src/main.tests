@@ -439,7 +439,7 @@ test "fix spares a known call, and trusts it as a suggestion" with scenarios {
     """
   calls = each("known.txt", "-")
   with_mixed_log(() => {
-    write_file("b.spots", "an older file")
+    write_file("b.spots", "SKIMSPT1 and an older file")
     expect run_command("fix a.spots -r 2 --known {calls} -o b.spots", input: known_list)
       == CommandResult { stdout, stderr: "fixed 1 of 2 suspected busts in 13 spots\n" }
     expect run_command("list b.spots").stdout == mixed_log.replace("K1AXD", "K1ABD")

@@ -7,7 +7,7 @@ must not panic
 
 import ./spot { Spot, record_size }
 
-const magic = "SKIMSPT1"
+pub const magic = "SKIMSPT1"
 const header_size = 16
 
 pub type Damaged = no_header | wrong_size(promised: u64, record_bytes: Size) | bad_call(index: Size)

@@ -34,8 +34,9 @@ for input in log.txt /dev/stdin -; do
   done
 done
 
-# A redirected input can still go to a new file, over another file or down a pipe.
-for output in new.spots original.txt; do
+# A redirected input can still go to a new file, over another spot file or down a pipe.
+echo SKIMSPT1 > older.spots
+for output in new.spots older.spots; do
   expect_exit 0 "$PROGRAM" pack - -o "$output" < log.txt
   cmp log.spots "$output"
 done
@@ -47,6 +48,22 @@ cp headed.txt original
 (read -r header; expect_exit 2 "$PROGRAM" pack - -o headed.txt) < headed.txt
 expect_text err "would overwrite something that isn't a spot file"
 cmp original headed.txt
+
+# So is text behind a link, and text that's written while pack is reading.
+expect_exit 2 "$PROGRAM" pack headed.txt -o soft_link
+cmp original.txt log.txt
+mkfifo pipe
+tee late.txt < log.txt > pipe &
+expect_exit 2 "$PROGRAM" pack pipe -o late.txt
+wait
+cmp log.txt late.txt
+
+# Adding to standard output or writing to a named pipe replaces nothing.
+"$PROGRAM" pack log.txt -o /dev/stdout >> late.txt
+cat log.txt log.spots | cmp - late.txt
+"$PROGRAM" pack log.txt -o pipe &
+cmp pipe log.spots
+wait $!
 
 head -c 40 log.spots > short.spots
 expect_exit 1 "$PROGRAM" list short.spots
