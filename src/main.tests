@@ -845,3 +845,37 @@ test "a file is replaced just if it's empty or begins as a spot file does" (
     }
   })
 }
+
+test "fix doesn't write a call that it's removing" with scenarios {
+  log = "2026-11-28T14:00:00Z 7000000 K1ABE 4 0\n"
+    + "2026-11-28T14:00:00Z 7000400 K1ABD 9 0\n".repeat(5)
+    + "2026-11-28T14:00:00Z 7000800 K1ABC 20 0\n".repeat(25)
+  with_tool(() => {
+    expect run_command("pack - -o a.spots", input: log) == CommandResult {}
+    run = run_command("fix a.spots -o b.spots")
+    expect run.stdout.lines()[1]
+      == "2026-11-28T14:00:00Z  7000000       4  K1ABE      1  K1ABD       5  chain"
+    expect run_command("list b.spots").stdout == log.replace("K1ABD", "K1ABC")
+  })
+}
+
+test "one unflagged spot of the suggested call is enough for a correction" with scenarios {
+  stdout = """
+    TIME                     HERTZ  SIGNAL  CALL   HEARD  LIKELY  HEARD  ACTION
+    2026-11-28T14:00:20Z  21030000       3  DL5XA      1  DL5XB       2  chain
+    2026-11-28T14:00:21Z  21030400       7  DL5XB      2  DL5XC       4  fixed
+    2026-11-28T14:00:22Z  21030400       8  DL5XB      2  DL5XC       4  fixed
+    2026-11-28T14:00:30Z  28020000       5  OK1RA      1  OK1RB       2  fixed
+    2026-11-28T14:00:32Z  28020300       9  OK1RB      2  OK1RC       4  fixed
+
+    """
+  with_three_lists(() => {
+    expect run_command("fix a.spots -r 2 -k mine -k master -o b.spots")
+      == CommandResult { stdout, stderr: "fixed 4 of 5 suspected busts in 20 spots\n" }
+    expect run_command("list b.spots").stdout
+      == four_band_log
+        .replace("DL5XB", "DL5XC")
+        .replace("OK1RB 9", "OK1RC 9")
+        .replace("OK1RA", "OK1RB")
+  })
+}
