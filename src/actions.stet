@@ -61,6 +61,17 @@ pub fn rule_on_busts(
     ruling.action == action_due(ruling.bust, spots, window, ratio, known)
   }
 
+  // A spot is only changed to a call that has a spot in its windows which isn't flagged.
+  claim every ruling in result {
+    if ruling.action is :fixed {
+      any witness in spots {
+        witness.call == ruling.bust.likely_call
+          and window.holds(ruling.bust.spot, witness)
+          and every other in result { other.bust.spot != witness }
+      }
+    }
+  }
+
   claim never panics
   claim terminates
 

@@ -179,7 +179,13 @@ fn model(spots: [Spot], hertz: Int, seconds: Int, hundredths: Int, known: [Text]
 }
 
 // Follows the ticket's words for `fix`, given the spots in the window around the bust.
-fn model_action(bust: Bust, nearby: [Spot], hundredths: Int, known: [Text]) -> Action {
+fn model_action(
+  bust: Bust,
+  busts: [Bust],
+  nearby: [Spot],
+  hundredths: Int,
+  known: [Text],
+) -> Action {
   (flagged, suggested) = ("{bust.spot.call}", "{bust.likely_call}")
   var counts = Map<Text, Int>()
   for spot in nearby { counts.increment("{spot.call}") }
@@ -193,7 +199,11 @@ fn model_action(bust: Bust, nearby: [Spot], hundredths: Int, known: [Text]) -> A
     (call, count) => edit_distance(call, suggested) == 1
       and count * 100 >= bust.likely_heard * hundredths
   )
-  if is_tied { :tie } else if is_doubtful and not known.has(suggested) { :chain } else { :fixed }
+  is_all_flagged = nearby
+    .filter(spot => spot.call == bust.likely_call)
+    .all(spot => busts.any(other => other.spot == spot))
+  if is_tied { return :tie }
+  if is_all_flagged or (is_doubtful and not known.has(suggested)) { :chain } else { :fixed }
 }
 
 // A few calls in a small space, so that windows overlap and counts tie.
@@ -224,7 +234,7 @@ test "matches a plain model" (
     expect rule_on_busts(spots, window, Ratio.units(hundredths), calls(known))
       == busts.map(bust => {
         nearby = spots_near(bust.spot, spots, hertz, seconds)
-        Ruling { bust, action: model_action(bust, nearby, hundredths, known) }
+        Ruling { bust, action: model_action(bust, busts, nearby, hundredths, known) }
       })
   }
 }
