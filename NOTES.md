@@ -16,6 +16,7 @@ None.
 11. `fix` saves all of its output or none. Neither it nor `pack` saves over an input that's named or redirected with `<`. A spot file that arrives by a pipe, by `<>` or partly read may still be replaced.
 12. `fix` never writes its spots where its standard output or standard error goes, unless that's /dev/null.
 13. `pack` and `fix` never replace a file unless it's empty or begins as a spot file does.
+14. `fix` only changes a spot to a call that has an unflagged spot in its windows.
 
 ## Other rules
 - The offset is the receiver's own tuning error in hertz. It's stored and listed, but it doesn't move a spot's frequency, and neither it nor the signal strength decides what's flagged.
@@ -34,6 +35,7 @@ None.
 - `pack -o /dev/stdout` writes to the stream wherever the shell has sent it, even after `>>` or `1<>` on a file of text.
 - A known call's spots still count, so it can be suggested, tie with another call or make a chain. When a known call is suggested, only another known call can tie with it. The list has no say in whether a call that isn't on it is flagged.
 - A comment in a list of known calls needs a line of its own. `K1ABC # Bob` is a bad line.
+- A flagged spot of the suggested call counts toward a `chain` whatever its own action, even if it's left as a `tie` or a `chain`.
 - `fix` judges every spot on the file as it was read. So running it again on its own output may find and fix more.
 - `fix` prints its table after it has saved its output. So if the table can't be printed, the exit code isn't 0, but the output is already the new one.
 - `fix` writes to a pipe or a device as `pack` does, unless it prints there too. After `> /dev/null`, `-o /dev/stdout` is a dry run too.

@@ -27,7 +27,7 @@ That prints:
 | Action | When | The spot |
 |-|-|-|
 | `tie` | Another call qualifies, and was heard just as often as the suggested one. If the suggested call is known, the other has to be known too | is left |
-| `chain` | The suggested call isn't known, and a call one edit from it was heard at least the ratio times as often as it | is left |
+| `chain` | The suggested call isn't known, and a call one edit from it was heard at least the ratio times as often as it. Or every spot of the suggested call in those windows is itself flagged | is left |
 | `fixed` | Otherwise | gets the suggested call |
 
 OUT has all of FILE's records, in the same order, and only the calls of the `fixed` spots differ. It's saved whole or not at all. `fix` then prints `find`'s table with an `ACTION` column, and a summary such as `fixed 2 of 4 suspected busts in 13 spots`. So OUT can't be where standard output or standard error goes, under any name. `-o /dev/null` always works, as a dry run.
@@ -70,6 +70,7 @@ The proofs cover every input, as long as memory doesn't run out.
 **The corrections,** for the same inputs:
 - `fix` flags the same spots as `find`, with the same suggestions and counts, in the same order.
 - Each gets the action that the table above gives. Deciding that always finishes, and never panics.
+- A spot is only ruled `fixed` if the suggested call has a spot in its windows that isn't flagged.
 - Unless a known call is suggested for it, a flagged spot gets the suggestion, the counts and the action that it would with no list.
 - A spot that's ruled `fixed` gets the call that its ruling suggests. No other spot changes, so a tie, a chain or a known call never does.
 - In a file of the corrected spots, every byte but those of the fixed spots' calls is as it was.

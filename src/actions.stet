@@ -34,6 +34,15 @@ pub spec fn is_outnumbered(bust: Bust, spots: [Spot], window: Window, ratio: Rat
   }
 }
 
+// Whether a call qualifies to replace each of the suggested call's spots in the window.
+pub spec fn is_all_suspect(bust: Bust, spots: [Spot], window: Window, ratio: Ratio) -> Bool {
+  every other in spots {
+    if other.call == bust.likely_call and window.holds(bust.spot, other) {
+      is_suspect(other, spots, window, ratio)
+    }
+  }
+}
+
 pub spec fn action_due(
   bust: Bust,
   spots: [Spot],
@@ -42,10 +51,9 @@ pub spec fn action_due(
   known: Set<Call>,
 ) -> Action {
   if is_tie(bust, spots, window, ratio, known) { return :tie }
-  if not known.has(bust.likely_call) and is_outnumbered(bust, spots, window, ratio) {
-    return :chain
-  }
-
+  if known.has(bust.likely_call) { return :fixed }
+  if is_outnumbered(bust, spots, window, ratio) { return :chain }
+  if is_all_suspect(bust, spots, window, ratio) { return :chain }
   :fixed
 }
 
@@ -78,7 +86,11 @@ pub fn rule_on_busts(
   search = Search(spots, window, ratio, known)
   busts = search.busts_in_order()
   neighbours = search.neighbours_for(busts)
-  parallel.map(busts, bust => Ruling { bust, action: search.action(bust, neighbours) })
+  flagged = search.flagged_tracks(busts)
+  rulings =
+    parallel.map(busts, bust => Ruling { bust, action: search.action(bust, neighbours, flagged) })
+  proof fixed_spots_have_a_witness(search, busts, rulings)
+  rulings
 }
 
 // A list can't steer a spot to a call that isn't on it. Unless a known call is suggested, a flagged
@@ -155,14 +167,41 @@ fn Search.neighbours_of(self, call: Call, limits: [Size]) -> List<Neighbour> {
   ids.map(id => Neighbour { id, limit: limits[id] })
 }
 
-fn Search.action(self, bust: Bust, neighbours: Map<Call, List<Neighbour>>) -> Action {
+// Returns the flagged spots of each call that has any.
+fn Search.flagged_tracks(self, busts: [Bust]) -> Map<Call, Track> {
+  proved require @reports_all(busts, @spots)
+  claim @are_flagged(result)
+
+  flagged = busts.map(bust => bust.spot)
+  var tracks = Map<Call, Track>()
+  for station in stations_in(flagged) {
+    invariant every call, track in tracks {
+      is_permutation(track.spots, flagged.filter(spot => spot.call == call))
+    }
+
+    tracks[station.call] = station.track
+  }
+
+  proof reported_spots_are_the_flagged(self, busts)
+  proof tracks_have_every_hearing(self, flagged, tracks)
+  tracks
+}
+
+fn Search.action(
+  self,
+  bust: Bust,
+  neighbours: Map<Call, List<Neighbour>>,
+  flagged: Map<Call, Track>,
+) -> Action {
   proved require is_justified(bust, @spots, @window, @ratio)
   proved require @covers(neighbours, bust.spot.call) and @covers(neighbours, bust.likely_call)
+  proved require @are_flagged(flagged)
   claim result == action_due(bust, @spots, @window, @ratio, @known)
 
   if @any_ties(neighbours[bust.spot.call], bust) { return :tie }
   if @known.has(bust.likely_call) { return :fixed }
   if @any_outnumbers(neighbours[bust.likely_call], bust) { return :chain }
+  if @is_all_flagged(flagged, bust) { return :chain }
   :fixed
 }
 
@@ -191,6 +230,16 @@ fn Search.any_outnumbers(self, others: [Neighbour], bust: Bust) -> Bool {
     other => outnumbers(other.limit, bust.likely_heard, @ratio)
       and outnumbers(@heard_around(other, bust.spot), bust.likely_heard, @ratio)
   )
+}
+
+fn Search.is_all_flagged(self, flagged: Map<Call, Track>, bust: Bust) -> Bool {
+  proved require is_justified(bust, @spots, @window, @ratio) and not @known.has(bust.likely_call)
+  proved require @are_flagged(flagged)
+  claim result == is_all_suspect(bust, @spots, @window, @ratio)
+
+  proof all_suspect_if_counts_agree(self, bust)
+  flagged.get(bust.likely_call) is some(track)
+    and track.count_around(bust.spot, @window) == bust.likely_heard
 }
 
 fn Search.heard_around(self, other: Neighbour, centre: Spot) -> Size {

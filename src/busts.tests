@@ -128,13 +128,28 @@ test "a tie comes before a chain" {
 }
 
 test "a chain is counted around the flagged spot, and not around the suggested call's" {
-  suggested = repeated(2, "K1ABC", hertz: 7100, time: 660)
+  // These are at opposite corners, so that one of them is never flagged.
+  suggested =
+    repeated(1, "K1ABC", hertz: 7100, time: 660) + repeated(1, "K1ABC", hertz: 6900, time: 540)
   expect actions(suggested + repeated(4, "K1ABCD", hertz: 6900, time: 540)) == [:chain]
   expect actions(suggested + repeated(4, "K1ABCD", hertz: 7101)) == [:fixed]
   expect actions(suggested + repeated(4, "K1ABCD", time: 661)) == [:fixed]
 
   // K1ABC's spots outside the window don't save it.
   expect actions(suggested + repeated(9, "K1ABC", time: 661) + repeated(4, "K1ABCD")) == [:chain]
+}
+
+test "it's a chain if every spot of the suggested call in the window is flagged" {
+  // K1ABCD is outside K1AB's window. It flags K1ABC's spots at 7100, but not those at 7000.
+  spots = repeated(2, "K1ABC", hertz: 7100) + repeated(8, "K1ABCD", hertz: 7200)
+  expect actions(spots) == [:chain]
+  expect actions(spots + repeated(1, "K1ABC")) == [:fixed]
+  expect actions(spots, ["K1ABC"]) == [:fixed]
+  expect actions(spots + repeated(2, "W1AB")) == [:tie]
+
+  // An unflagged spot outside the window doesn't help, and a spot that's left as a tie is flagged.
+  expect actions(spots + repeated(1, "K1ABC", time: 661)) == [:chain]
+  expect actions(spots + repeated(8, "K1ABCE", hertz: 7200)) == [:chain]
 }
 
 fn spots_near(centre: Spot, spots: [Spot], hertz: Int, seconds: Int) -> List<Spot> {

@@ -76,6 +76,107 @@ spec fn Search.covers(self, neighbours: Map<Call, List<Neighbour>>, call: Call) 
   neighbours.get(call) is some(others) and @are_neighbours(others, call)
 }
 
+spec fn Search.flagged_spots(self) -> [Spot] {
+  @spots.filter(spot => is_suspect(spot, @spots, @window, @ratio) and not @known.has(spot.call))
+}
+
+// Whether each call's track has just its flagged spots, and a call with no track has none.
+spec fn Search.are_flagged(self, tracks: Map<Call, Track>) -> Bool {
+  every call: Call {
+    every centre: Spot {
+      times_heard(@flagged_spots(), call, centre, @window)
+        == if tracks.get(call) is some(track) {
+          track.spots.count(spot => @window.holds(centre, spot))
+        } else {
+          0
+        }
+    }
+  }
+}
+
+proof fn reported_spots_are_the_flagged(search: Search, busts: [Bust]) {
+  require search.reports_all(busts, search.spots)
+  claim is_permutation(busts.map(bust => bust.spot), search.flagged_spots())
+}
+
+proof fn tracks_have_every_hearing(search: Search, flagged: [Spot], tracks: Map<Call, Track>) {
+  require is_permutation(flagged, search.flagged_spots())
+  require every spot in flagged { tracks.has(spot.call) }
+  require every call, track in tracks {
+    is_permutation(track.spots, flagged.filter(spot => spot.call == call))
+  }
+
+  claim search.are_flagged(tracks)
+
+  prove every call: Call {
+    every centre: Spot {
+      times_heard(search.flagged_spots(), call, centre, search.window)
+        == times_heard(flagged, call, centre, search.window)
+    }
+  }
+
+  prove every call, track in tracks {
+    every centre: Spot {
+      times_heard(flagged, call, centre, search.window)
+        == track.spots.count(spot => search.window.holds(centre, spot))
+    }
+  } by {
+    track_has_every_hearing(flagged, Station { call, track }, centre, search.window)
+  }
+}
+
+proof fn fixed_spots_have_a_witness(search: Search, busts: [Bust], rulings: [Ruling]) {
+  require search.reports_all(busts, search.spots)
+  require every bust in busts {
+    is_justified(bust, search.spots, search.window, search.ratio)
+  }
+
+  require rulings.size == busts.size
+  require every at, ruling in rulings {
+    ruling.bust == busts[at]
+      and ruling.action
+        == action_due(ruling.bust, search.spots, search.window, search.ratio, search.known)
+  }
+
+  claim every ruling in rulings {
+    if ruling.action is :fixed {
+      any witness in search.spots {
+        witness.call == ruling.bust.likely_call
+          and search.window.holds(ruling.bust.spot, witness)
+          and every other in rulings { other.bust.spot != witness }
+      }
+    }
+  }
+
+  prove every bust in busts { search.busts_due(bust.spot, 1) == 1 } by {
+    prove times_reported(busts, bust.spot) > 0
+  }
+
+  prove every bust in busts {
+    if action_due(bust, search.spots, search.window, search.ratio, search.known) is :fixed {
+      any witness in search.spots {
+        witness.call == bust.likely_call
+          and search.window.holds(bust.spot, witness)
+          and search.busts_due(witness, 1) == 0
+      }
+    }
+  } by {
+    prove bust.likely_heard > 0
+    cases search.known.has(bust.likely_call)
+  }
+
+  prove every ruling in rulings { busts.has(ruling.bust) }
+}
+
+proof fn all_suspect_if_counts_agree(search: Search, bust: Bust) {
+  require is_justified(bust, search.spots, search.window, search.ratio)
+  require not search.known.has(bust.likely_call)
+  claim bust.likely_heard > 0
+  claim is_all_suspect(bust, search.spots, search.window, search.ratio)
+    == (times_heard(search.flagged_spots(), bust.likely_call, bust.spot, search.window)
+      == bust.likely_heard)
+}
+
 // A call that's one edit away, but isn't among the neighbours, can't outnumber even one spot.
 proof fn only_neighbours_are_heard_enough(
   search: Search,
