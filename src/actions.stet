@@ -156,15 +156,7 @@ fn Search.neighbours_of(self, call: Call, limits: [Size]) -> List<Neighbour> {
   proved require every id, station in @stations { @is_limit(limits[id], station.call) }
   claim @are_neighbours(result, call)
 
-  ids = @rivals.candidates(call).filter(id => @stations[id].call.is_one_edit_from(call))
-  prove every id, station in @stations {
-    if @rivals.has(station.call, id)
-        and one_edit_apart(station.call.characters(), call.characters()) {
-      ids.has(id)
-    }
-  }
-
-  ids.map(id => Neighbour { id, limit: limits[id] })
+  @rivals_of(call).map(id => Neighbour { id, limit: limits[id] })
 }
 
 // Returns the flagged spots of each call that has any.
@@ -216,7 +208,7 @@ fn Search.any_ties(self, others: [Neighbour], bust: Bust) -> Bool {
     other => other.limit >= bust.likely_heard
       and @stations[other.id].call != bust.likely_call
       and (not is_known or @known.has(@stations[other.id].call))
-      and @heard_around(other, bust.spot) == bust.likely_heard
+      and @heard_around(other.id, bust.spot) == bust.likely_heard
   )
 }
 
@@ -228,7 +220,7 @@ fn Search.any_outnumbers(self, others: [Neighbour], bust: Bust) -> Bool {
   proof only_neighbours_are_heard_enough(self, others, bust.likely_call, bust.spot)
   others.any(
     other => outnumbers(other.limit, bust.likely_heard, @ratio)
-      and outnumbers(@heard_around(other, bust.spot), bust.likely_heard, @ratio)
+      and outnumbers(@heard_around(other.id, bust.spot), bust.likely_heard, @ratio)
   )
 }
 
@@ -240,12 +232,4 @@ fn Search.is_all_flagged(self, flagged: Map<Call, Track>, bust: Bust) -> Bool {
   proof all_suspect_if_counts_agree(self, bust)
   flagged.get(bust.likely_call) is some(track)
     and track.count_around(bust.spot, @window) == bust.likely_heard
-}
-
-fn Search.heard_around(self, other: Neighbour, centre: Spot) -> Size {
-  proved require other.id < @stations.size
-  claim result == times_heard(@spots, @stations[other.id].call, centre, @window)
-
-  proof track_has_every_hearing(@spots, @stations[other.id], centre, @window)
-  @stations[other.id].track.count_around(centre, @window)
 }

@@ -123,6 +123,13 @@ spec fn Station.is_from(self, spots: [Spot]) -> Bool {
   is_permutation(@track.spots, spots.filter(spot => spot.call == @call))
 }
 
+fn Station.positions(self) -> List<Size> { List.filled_by(@track.spots.size, at => Size(at)) }
+
+// Whether this one has so few spots that copying them costs less than a count around the other's.
+fn Station.is_rare_beside(self, other: Station) -> Bool {
+  @track.spots.size <= other.track.spots.size / 8
+}
+
 fn stations_in(spots: [Spot]) -> List<Station> {
   claim every station in result { station.is_from(spots) }
   claim every spot in spots {
@@ -210,21 +217,29 @@ fn Search.verdicts(self, station: Station) -> List<Bust?> {
 
   own_counts = @count_around(station, station.track)
   var best = List.filled<Bust?>(own_counts.size, none)
-  candidates = @rivals.candidates(station.call)
-  for done, id in candidates {
+  ids = @rivals_of(station.call)
+  everywhere = station.positions()
+  contested =
+    @contested_spots(station, own_counts, ids.filter(id => @stations[id].is_rare_beside(station)))
+  for done, id in ids {
+    invariant @are_justified(best, station.track)
     invariant every tried, rival in @stations {
-      if candidates[..done].has(tried) { @allow_for(best, station.track, rival.call) }
+      if ids[..done].has(tried) { @allow_for(best, station.track, rival.call) }
     }
 
     rival = @stations[id]
-    if rival.call.is_one_edit_from(station.call) {
-      @try_rival(edit best, station, own_counts, rival)
+    if rival.is_rare_beside(station) {
+      counts = contested.map(at => @heard_around(id, station.track.spots[at]))
+      @try_rival(edit best, station, own_counts, rival.call, contested, counts)
+    } else {
+      counts = @count_around(rival, station.track)
+      @try_rival(edit best, station, own_counts, rival.call, everywhere, counts)
     }
   }
 
   prove every id, rival in @stations { @allow_for(best, station.track, rival.call) } by {
     prove every spot in station.track.spots {
-      if qualifies(rival.call, spot, @spots, @window, @ratio) { candidates.has(id) }
+      if qualifies(rival.call, spot, @spots, @window, @ratio) { ids.has(id) }
     } by {
       only_indexed_calls_qualify(self, spot, id)
     }
@@ -233,39 +248,103 @@ fn Search.verdicts(self, station: Station) -> List<Bust?> {
   best
 }
 
-// Suggests the rival for each of the station's spots where it qualifies and is the best so far.
+// Returns the ids of the stations that are one edit from the call, and might be suggested.
+fn Search.rivals_of(self, call: Call) -> List<Size> {
+  claim every id in result {
+    id < @stations.size
+      and @stations[id].call != call
+      and one_edit_apart(@stations[id].call.characters(), call.characters())
+  }
+
+  claim every id, station in @stations {
+    if @rivals.has(station.call, id)
+        and one_edit_apart(station.call.characters(), call.characters()) {
+      result.has(id)
+    }
+  }
+
+  @rivals.candidates(call).filter(id => @stations[id].call.is_one_edit_from(call))
+}
+
+// Returns the positions in the station's track where these rivals, taken together, outnumber it.
+// None of them can qualify anywhere else. A busy call may have hundreds of rare rivals, but
+// whatever the window, they can only contest a few of its spots for each of their own.
+fn Search.contested_spots(self, station: Station, own_counts: [Size], ids: [Size]) -> List<Size> {
+  proved require station.is_from(@spots) and @are_counts(own_counts, station.call, station.track)
+  proved require every id in ids { id < @stations.size }
+  claim every at in result { at < station.track.spots.size }
+  claim every id in ids {
+    @only_qualifies_at(@stations[id].call, station.track, result)
+  }
+
+  if ids.is_empty() { return [] }
+  pool = Track(ids.flat_map(id => @stations[id].track.spots))
+  pooled = counts_around(pool, station.track, @window)
+  prove every id in ids {
+    every at, centre in station.track.spots {
+      if qualifies(@stations[id].call, centre, @spots, @window, @ratio) {
+        pooled[at] * 100 >= own_counts[at] * @ratio.units
+      }
+    }
+  } by {
+    pool_has_every_hearing(self, ids, id, centre)
+    prove times_heard(@spots, @stations[id].call, centre, @window) <= pooled[at]
+    prove own_counts[at] == times_heard(@spots, centre.call, centre, @window)
+  }
+
+  station.positions().filter(at => outnumbers(pooled[at], own_counts[at], @ratio))
+}
+
+// Suggests the rival wherever it qualifies and is the best so far. `counts` has how often it was
+// heard around the spot at each of these positions in the station's track.
 fn Search.try_rival(
   self,
   edit best: [Bust?],
   station: Station,
   own_counts: [Size],
-  rival: Station,
+  rival: Call,
+  positions: [Size],
+  counts: [Size],
 ) {
-  proved require station.is_from(@spots) and rival.is_from(@spots)
-  proved require rival.call != station.call
-    and one_edit_apart(rival.call.characters(), station.call.characters())
+  proved require station.is_from(@spots)
+  proved require rival != station.call
+    and one_edit_apart(rival.characters(), station.call.characters())
   proved require @are_counts(own_counts, station.call, station.track)
+  proved require counts.size == positions.size and every nth, at in positions {
+    at < station.track.spots.size
+      and counts[nth] == times_heard(@spots, rival, station.track.spots[at], @window)
+  }
+
+  proved require @only_qualifies_at(rival, station.track, positions)
   proved require @are_justified(best, station.track)
-  claim @are_justified(best, station.track) and @allow_for(best, station.track, rival.call)
+  claim @are_justified(best, station.track) and @allow_for(best, station.track, rival)
   claim every call: Call {
     if @allow_for(old best, station.track, call) { @allow_for(best, station.track, call) }
   }
 
-  for at, likely_heard in @count_around(rival, station.track) {
+  for nth, at in positions {
     invariant @are_justified(best, station.track)
-    invariant every done in 0..at {
-      @allows_for(best[done], station.track.spots[done], rival.call)
+    invariant every done in positions[..nth] {
+      @allows_for(best[done], station.track.spots[done], rival)
     }
 
     invariant every call: Call {
       if @allow_for(old best, station.track, call) { @allow_for(best, station.track, call) }
     }
 
-    heard = own_counts[at]
+    (heard, likely_heard) = (own_counts[at], counts[nth])
     if not outnumbers(likely_heard, heard, @ratio) { continue }
-    bust = Bust { spot: station.track.spots[at], heard, likely_call: rival.call, likely_heard }
+    bust = Bust { spot: station.track.spots[at], heard, likely_call: rival, likely_heard }
     if bust.beats(best[at], @known) { best[at] = bust }
   }
+}
+
+fn Search.heard_around(self, id: Size, centre: Spot) -> Size {
+  proved require id < @stations.size
+  claim result == times_heard(@spots, @stations[id].call, centre, @window)
+
+  proof track_has_every_hearing(@spots, @stations[id], centre, @window)
+  @stations[id].track.count_around(centre, @window)
 }
 
 // Counts how often the station was heard around each of the centres.

@@ -82,6 +82,17 @@ test "a known call that's two edits away isn't suggested" {
   expect verdicts(spots, 3, known: ["K1BA"]) == ["K1AB 1 W1AB 3"]
 }
 
+test "a busy call's stray spot is flagged in favour of a rare call, but not of several together" {
+  busy = repeated(50, "K1AB", time: 0) + repeated(1, "K1AB")
+  expect verdicts(busy + repeated(3, "K1AC"), 3) == ["K1AB 1 K1AC 3"]
+
+  apart = repeated(2, "K1AC")
+    + repeated(2, "W1AB")
+    + repeated(1, "K1AC", time: 900)
+    + repeated(1, "W1AB", time: 900)
+  expect verdicts(busy + apart, 3).is_empty()
+}
+
 // The actions for the spots of K1AB, at a ratio of 2.
 fn actions(others: [Spot], known: [Text] = []) -> List<Action> {
   rule_on_busts(repeated(1, "K1AB") + others, near, 2, calls(known))
@@ -232,8 +243,11 @@ test "matches a plain model" (
   seconds: Small,
   quarters: Small,
   listed: List<Small>,
+  busy: Small?,
 ) {
-  spots = bursts.flat_map(
+  // A call that's busy somewhere else makes its rivals rare, which are searched in another way.
+  crowd = if busy is some(at) { repeated(48, sample_calls[at], 50, 50) } else { [] }
+  spots = crowd + bursts.flat_map(
     burst => repeated(
       burst.repeats + 1,
       sample_calls[burst.call],

@@ -52,6 +52,12 @@ spec fn Search.are_counts(self, counts: [Size], call: Call, centres: Track) -> B
   }
 }
 
+spec fn Search.only_qualifies_at(self, call: Call, track: Track, positions: [Size]) -> Bool {
+  every at, spot in track.spots {
+    if qualifies(call, spot, @spots, @window, @ratio) { positions.has(at) }
+  }
+}
+
 spec fn Search.is_limit(self, limit: Int, call: Call) -> Bool {
   every centre: Spot { times_heard(@spots, call, centre, @window) <= limit }
 }
@@ -251,6 +257,18 @@ proof fn track_has_every_hearing(spots: [Spot], station: Station, centre: Spot, 
   require station.is_from(spots)
   claim times_heard(spots, station.call, centre, window)
     == station.track.spots.count(spot => window.holds(centre, spot))
+}
+
+proof fn pool_has_every_hearing(search: Search, ids: [Size], id: Size, centre: Spot) {
+  require ids.has(id), every each in ids { each < search.stations.size }
+  claim times_heard(search.spots, search.stations[id].call, centre, search.window)
+    <= ids
+      .flat_map(each => search.stations[each].track.spots)
+      .count(spot => search.window.holds(centre, spot))
+
+  track_has_every_hearing(search.spots, search.stations[id], centre, search.window)
+  last = ids.size - 1
+  if ids[last] != id { pool_has_every_hearing(search, ids[..last], id, centre) }
 }
 
 // The index leaves out the stations that are too rare to outnumber even one spot.

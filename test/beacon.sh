@@ -18,3 +18,14 @@ echo DK0WCY > known.txt
 "$PROGRAM" find beacon.spots -t 30d -k known.txt > expected
 timeout 60 "$PROGRAM" find beacon.spots -t 30d > table
 cmp expected table
+
+# Strays don't slow it down, in `fix` either. The first is alone, and the second is a bust.
+{
+  "$PROGRAM" list beacon.spots
+  echo '2026-11-03T12:00:00Z 3579000 DK0WCY 20 0'
+  echo '2026-11-20T12:00:00Z 7039000 DK0WCY 20 0'
+  for i in 1 2 3 4 5; do echo '2026-11-20T12:00:00Z 7039000 DK0WCX 20 0'; done
+} | "$PROGRAM" pack - -o strays.spots
+timeout 60 "$PROGRAM" fix strays.spots -t 30d -o /dev/null > table 2> summary
+echo 'fixed 147,916 of 147,916 suspected busts in 3,000,007 spots' | diff - summary
+test "$(awk '$4 == "DK0WCY" { print $2, $6, $7 }' table)" = '7039000 DK0WCX 5'
