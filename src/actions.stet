@@ -122,7 +122,7 @@ fn Search.neighbours_for(self, busts: [Bust]) -> Map<Call, List<Neighbour>> {
     @covers(result, bust.spot.call) and @covers(result, bust.likely_call)
   }
 
-  limits = parallel.map(@stations, station => @limit_of(station))
+  limits = parallel.map(@stations, station => @limit_of(station, busts.size))
   var calls = Set<Call>()
   for bust in busts {
     calls.add(bust.spot.call)
@@ -142,13 +142,15 @@ fn Search.neighbours_for(self, busts: [Bust]) -> Map<Call, List<Neighbour>> {
   neighbours
 }
 
-fn Search.limit_of(self, station: Station) -> Size {
+fn Search.limit_of(self, station: Station, bust_count: Size) -> Size {
   proved require station.is_from(@spots)
   claim every centre: Spot { times_heard(@spots, station.call, centre, @window) <= result } by {
     track_has_every_hearing(@spots, station, centre, @window)
   }
 
-  station.track.count_limit(@window)
+  // A tight limit takes a count for each of the station's spots, and saves two a bust at most.
+  spot_count = station.track.spots.size
+  if spot_count > 2 * bust_count { spot_count } else { station.track.count_limit(@window) }
 }
 
 fn Search.neighbours_of(self, call: Call, limits: [Size]) -> List<Neighbour> {
