@@ -168,13 +168,7 @@ fn Search.flagged_tracks(self, busts: [Bust]) -> Map<Call, Track> {
 
   flagged = busts.map(bust => bust.spot)
   var tracks = Map<Call, Track>()
-  for station in stations_in(flagged) {
-    invariant every call, track in tracks {
-      is_permutation(track.spots, flagged.filter(spot => spot.call == call))
-    }
-
-    tracks[station.call] = station.track
-  }
+  for station in stations_in(flagged) { tracks[station.call] = station.track }
 
   proof reported_spots_are_the_flagged(self, busts)
   proof tracks_have_every_hearing(self, flagged, tracks)

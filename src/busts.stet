@@ -289,7 +289,6 @@ fn Search.contested_spots(self, station: Station, own_counts: [Size], ids: [Size
   } by {
     pool_has_every_hearing(self, ids, id, centre)
     prove times_heard(@spots, @stations[id].call, centre, @window) <= pooled[at]
-    prove own_counts[at] == times_heard(@spots, centre.call, centre, @window)
   }
 
   station.positions().filter(at => outnumbers(pooled[at], own_counts[at], @ratio))

@@ -114,13 +114,6 @@ proof fn tracks_have_every_hearing(search: Search, flagged: [Spot], tracks: Map<
 
   claim search.are_flagged(tracks)
 
-  prove every call: Call {
-    every centre: Spot {
-      times_heard(search.flagged_spots(), call, centre, search.window)
-        == times_heard(flagged, call, centre, search.window)
-    }
-  }
-
   prove every call, track in tracks {
     every centre: Spot {
       times_heard(flagged, call, centre, search.window)
