@@ -42,7 +42,16 @@ If `list` refuses the file, `pack` gets no spots and leaves it alone. But `pack`
 
 An input of `-` is standard input, and only one input can be that. The exit code is 0 whether or not there are busts, and even if `fix` leaves some. It's 1 for a damaged file, a bad line, a list with no calls, or no spots to pack or fix. It's 2 for a bad option, an output that's refused, or a file that can't be read or written. A closed pipe, as after `| head`, ends it quietly with 141.
 
-The whole file is held in memory. On four cores, `find` took under two seconds and about 720 MB for a simulated contest of six million spots. It's slower when a busy call has many neighbours: a million spots of one call, with 767 similar calls in the file, took about ten seconds. `fix` does the same search and a little more. It took under a second for a contest of a million spots with 50,000 known calls, and about four seconds for six million.
+The whole file is held in memory. These times are on four cores.
+
+| File | `find` | `fix` |
+|-|-|-|
+| A simulated contest of six million spots, which needs about 730 MB | 1 s | 2 s |
+| A million spots of one call, with some 800 similar calls in the file | 1 s | 1 s |
+| Three million spots of a beacon over 30 days, one in 20 misheard, with the defaults or `-t 30d` | 3 s | 3 s |
+| The slowest such beacon and windows in slow/busy_call.sh | 8 s | 8 s |
+
+It's slower if hundreds of similar calls are all about as busy as each other.
 
 ## The spot file
 It begins with `SKIMSPT1` and the number of spots, in 8 bytes. A record of 32 bytes follows for each spot, in any order. Numbers are little-endian.
@@ -101,7 +110,7 @@ The proofs cover every input, as long as memory doesn't run out.
 - That the output is looked at both before reading and before saving. What another program puts there during the save itself is lost.
 - That `pack` and `fix` save just the bytes that their spots were encoded to.
 - That `pack` and `fix` leave the old file or the new one after a kill, a power cut or a disk failure.
-- That a million spots give the expected busts and corrections. slow/many_busts.sh, which is run by hand, tries a file that's nearly all busts. Nothing is proved about speed or memory.
+- That a million spots give the expected busts and corrections. So does a beacon of three million, within a time limit. The scripts in slow/ are run by hand, and try a file that's nearly all busts, and beacons of many shapes. Nothing is proved about speed or memory.
 
 The search and the actions are also compared with a plain model on generated spots, in case their claims misstate the rules.
 

@@ -1,7 +1,7 @@
 #!/bin/sh
 # Runs the built program, $PROGRAM, on three million spots of one call and its busts, in several
 # shapes and with windows from none to everything. Each run has to take seconds. The gate doesn't
-# run this. Run it in an empty folder, where it should take about four minutes.
+# run this. Run it in an empty folder, where it should take about two minutes.
 set -eu
 
 # Packs a month in which DK0WCY wanders over $1 Hz. One spot in 20 is a bust, and each bust is
