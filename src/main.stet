@@ -1,7 +1,7 @@
 // The `bustfinder` command. This is the only module that reads files or prints.
 import cli
 import io
-import system { Stdin }
+import system { Disk, Stdin }
 import unix { Terminal }
 import ./busts { Ratio, Ruling, find_busts, rule_on_busts }
 import ./callsign { Call }
@@ -110,7 +110,9 @@ fn is_standard_stream(path: Path) -> Bool {
 
 // A save writes through such a link, as it does to /dev/stdout, and doesn't replace the file.
 fn is_link_to_stream(path: Path) -> Bool {
-  io.stat_no_follow(path)?.kind == :link and is_standard_stream(path)
+  io.stat_no_follow(path)?.kind == :link
+    and is_standard_stream(path)
+    and Disk.save_target(path) is :same  // It isn't if the stream is only open for reading.
 }
 
 fn check_replaceable(path: Path) {

@@ -51,6 +51,7 @@ cmp original headed.txt
 
 # So is text behind a link, and text that's written while pack is reading.
 expect_exit 2 "$PROGRAM" pack headed.txt -o soft_link
+expect_exit 2 sh -c '"$PROGRAM" pack headed.txt -o soft_link 1< log.txt'
 cmp original.txt log.txt
 mkfifo pipe
 tee late.txt < log.txt > pipe &
