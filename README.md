@@ -54,7 +54,7 @@ The whole file is held in memory. These times are on four cores.
 It's slower if hundreds of similar calls are all about as busy as each other.
 
 ## The spot file
-It begins with `SKIMSPT1` and the number of spots, in 8 bytes. A record of 32 bytes follows for each spot, in any order. Numbers are little-endian.
+It begins with `SKIMSPT1` and the number of spots, in 8 bytes. A record of 32 bytes follows for each spot, in any order. Numbers are little-endian. A file with no spots is valid, and `find` and `list` open it, though `pack` doesn't make one and `fix` refuses one.
 
 | Bytes | Field |
 |-|-|
