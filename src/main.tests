@@ -879,3 +879,78 @@ test "one unflagged spot of the suggested call is enough for a correction" with 
         .replace("OK1RA", "OK1RB")
   })
 }
+
+// K1ABC is heard at two corners of K1ABD's default window, and K1ACB is two edits from both. DL5X
+// is one edit from two calls that are heard equally often, and DL5AY from just one of them.
+fn edge_log() -> Text {
+  "2026-11-28T13:50:00Z 6999500 K1ABC 20 0\n"
+    + "2026-11-28T14:00:00Z 7000000 K1ABC 21 0\n".repeat(3)
+    + "2026-11-28T14:10:00Z 7000500 K1ABC 22 0\n"
+    + "2026-11-28T14:00:00Z 7000000 K1ABD 4 0\n"
+    + "2026-11-28T14:00:00Z 7000000 K1ACB 5 0\n"
+    + "2026-11-28T14:03:00Z 21030000 DL5X 3 0\n"
+    + "2026-11-28T14:03:00Z 21030000 DL5AY 6.5 0\n"
+    + "2026-11-28T14:03:00Z 21030000 DL5XY 20 0\n".repeat(5)
+    + "2026-11-28T14:03:00Z 21030000 DL5XZ 17 0\n".repeat(5)
+}
+
+test "find counts the window's corners, and sorts the busts of one place by call" with scenarios {
+  stdout = """
+    TIME                     HERTZ  SIGNAL  CALL   HEARD  LIKELY  HEARD
+    2026-11-28T14:00:00Z   7000000       4  K1ABD      1  K1ABC       5
+    2026-11-28T14:03:00Z  21030000     6.5  DL5AY      1  DL5XY       5
+    2026-11-28T14:03:00Z  21030000       3  DL5X       1  DL5XY       5
+
+    """
+  with_tool(() => {
+    expect run_command("pack - -o a.spots", input: edge_log()) == CommandResult {}
+    expect run_command("find a.spots")
+      == CommandResult { stdout, stderr: "3 suspected busts in 19 spots\n" }
+  })
+}
+
+test "a second fix can settle a tie by the first one's corrections" with scenarios {
+  first = """
+    TIME                     HERTZ  SIGNAL  CALL   HEARD  LIKELY  HEARD  ACTION
+    2026-11-28T14:03:00Z  21030000     6.5  DL5AY      1  DL5XY       5  fixed
+    2026-11-28T14:03:00Z  21030000       3  DL5X       1  DL5XY       5  tie
+
+    """
+  second = """
+    TIME                     HERTZ  SIGNAL  CALL   HEARD  LIKELY  HEARD  ACTION
+    2026-11-28T14:00:00Z   7000000       4  K1ABD      1  K1ABC       5  fixed
+    2026-11-28T14:03:00Z  21030000       3  DL5X       1  DL5XY       6  fixed
+
+    """
+  with_tool(() => {
+    expect run_command("pack - -o a.spots", input: edge_log()) == CommandResult {}
+    expect run_command("fix a.spots --hertz 499 -o b.spots")
+      == CommandResult { stdout: first, stderr: "fixed 1 of 2 suspected busts in 19 spots\n" }
+    expect run_command("fix b.spots -o /dev/null")
+      == CommandResult { stdout: second, stderr: "fixed 2 of 2 suspected busts in 19 spots\n" }
+  })
+}
+
+test "list prints a spot as it was stored, and not as it was given" with scenarios {
+  given = "2026-11-28T15:03:10+01:00\t14025100  vp2e/w1abc 21.50 -0\r"
+    + "2016-12-31T23:59:60Z 7000000 G4X 2049 2051\r\n"
+  stdout = """
+    2026-11-28T14:03:10Z 14025100 VP2E/W1ABC 21.5 -0
+    2017-01-01T00:00:00Z 7000000 G4X 2048 2052
+
+    """
+  with_tool(() => {
+    expect run_command("pack - -o log.spots", input: given) == CommandResult {}
+    expect run_command("list log.spots") == CommandResult { stdout }
+  })
+}
+
+test "a file with fewer whole records than its header counts is refused" with scenarios {
+  file = "SKIMSPT1\u{2}\0\0\0\0\0\0\0" + "K1ABC".pad_end(32, '\0')
+  with_tool(() => {
+    expect run_command("find -", input: file) == refusal(
+      1,
+      "can't use this file: its header counts 2 spots of 32 bytes, but 32 bytes follow",
+    )
+  })
+}
