@@ -1,11 +1,11 @@
-// The `bustfinder` command. This is the only module that reads files or prints.
+// The `bustfinder` command line, and its four commands.
 import cli
 import io
-import system { Disk, Stdin }
-import unix { Terminal }
+import system
 import ./busts { Ratio, Ruling, find_busts, rule_on_busts }
 import ./callsign { Call }
 import ./corrections { corrected, is_corrected }
+import ./output { save_spots, was_seen_replaceable, was_seen_to_differ }
 import ./report { bust_summary, bust_table, ruling_table }
 import ./spot { Spot }
 import ./spot_file
@@ -47,82 +47,18 @@ Output is cli.Cli { out as "-o --out" }
 claim before spot_file.encode(spots) { spots.size > 0 }
 
 // No command replaces a file unless it's empty or begins as a spot file does.
-claim before io.save_or_print(out, _) { out is some(path) and is_known_replaceable(path) }
-claim never uses files except [files.read, io.save_or_print]
+claim before io.save_or_print(out, _) { out is some(path) and was_seen_replaceable(path) }
 
-// Whether the system has said that a save to this path would replace no file, or an empty one, or
-// one that begins as a spot file does.
-spec fn is_known_replaceable(path: Path) -> Bool {
-  (any io.stat(asked) returned found {
-    asked == path and if found is some(file) { file.kind != :file or file.size == 0 }
-  })
-    or (any io.File.read_exact(file, at, _) returned start {
-      file.name == path.display() and at == 0 and start is some(bytes) and bytes == "SKIMSPT1".bytes
-    })
-    or (is_link_to_stream(path) returned true)
-}
+// No command changes a file in any other way.
+claim never uses files except [files.read, io.save_or_print]
 
 type Refusal =
   | bad_line(Int, spot_text.Problem)
   | no_spots
-  | out_is_input
-  | out_is_standard_stream
-  | out_is_not_spots
   | bad_known_call(list_name: Text, line_number: Int)
   | no_known_calls(list_name: Text)
   | stdin_twice
   | stdin_for_two_lists
-
-// Whether the system has said that this path doesn't lead to the input, however that arrives.
-spec fn is_known_apart(path: Path, lines: cli.FileOrDash) -> Bool {
-  if lines.path() is some(input) {
-    io.is_same_file(input, path) returned false
-  } else {
-    Stdin.stat_file returned :stream
-      or any Stdin.stat_file returned :ok(input) {
-        any io.stat(asked) returned found {
-          asked == path and if found is some(file) { not file.is_same_file(input) }
-        }
-      }
-  }
-}
-
-// The input may be named, or redirected as in `pack - < FILE`. Where a pipe leads can't be told.
-fn is_input(path: Path, lines: cli.FileOrDash) -> Bool {
-  claim if succeeds and not result { is_known_apart(path, lines) }
-
-  if lines.path() is some(input) { return io.is_same_file(input, path) }
-  :ok(redirected) = Stdin.stat_file() else return false
-  io.stat(path) is some(file) and file.is_same_file(redirected)
-}
-
-// Whether standard output or standard error goes to this file, pipe or device.
-fn is_standard_stream(path: Path) -> Bool {
-  // A save prints to these even on a machine that has no such files.
-  if path.display() is "/dev/stdout" | "/dev/fd/1" | "/dev/stderr" { return true }
-  if io.is_same_file(path, "/dev/stdout") or io.is_same_file(path, "/dev/stderr") { return true }
-
-  // /dev/tty stands for the terminal, though it's a device of its own.
-  (Terminal.is_terminal(:output) or Terminal.is_terminal(:error))
-    and io.stat(path)?.kind == :char_device
-    and io.real_path(path) == "/dev/tty"
-}
-
-// A save writes through such a link, as it does to /dev/stdout, and doesn't replace the file.
-fn is_link_to_stream(path: Path) -> Bool {
-  io.stat_no_follow(path)?.kind == :link
-    and is_standard_stream(path)
-    and Disk.save_target(path) is :same  // It isn't if the stream is only open for reading.
-}
-
-fn check_replaceable(path: Path) {
-  claim if succeeds { is_known_replaceable(path) }
-
-  file = io.stat(path) else return
-  if file.kind != :file or file.size == 0 or is_link_to_stream(path) { return }
-  start = io.open(path).read_exact(0, spot_file.magic.size) else fail Refusal.out_is_not_spots
-  if start != spot_file.magic.bytes { fail Refusal.out_is_not_spots }
-}
 
 // Passes on each line that isn't blank or a comment, with its number in the file.
 fn each_entry<E>(file: cli.FileOrDash, handle: fn(Int, [u8]) fails E) {
@@ -137,30 +73,18 @@ fn each_entry<E>(file: cli.FileOrDash, handle: fn(Int, [u8]) fails E) {
   })
 }
 
-fn save_spots(out: cli.File, spots: [Spot]) {
-  claim before spot_file.encode(encoded) { encoded == spots }
-  claim if succeeds { io.save_or_print returned _ }
-
-  // The output may have been filled since the command began, as by `tee` in its pipeline.
-  check_replaceable(out.path())
-  io.save_or_print(out.path(), add => add(spot_file.encode(spots)))
-}
-
 fn pack(lines: cli.FileOrDash, out: cli.File) {
   // Nothing is written after a bad line, or over the input.
   claim before io.save_or_print(_, _) { spot_text.parse never failed }
   claim before io.save_or_print(path, _) {
-    path == out.path() and is_known_apart(out.path(), lines)
+    path == out.path() and was_seen_to_differ(out.path(), lines)
   }
-
-  claim never uses files except [files.read, io.save_or_print]
 
   // Unless it has read a spot, it writes nothing and fails.
   claim before io.save_or_print(_, _) { spot_text.parse returned _ }
   claim if succeeds { spot_text.parse returned _ }
 
-  if is_input(out.path(), lines) { fail Refusal.out_is_input }
-  check_replaceable(out.path())
+  output.check(out.path(), [lines], will_print: false)
 
   var spots = List<Spot>()
   each_entry(lines, (line_number, line) => {
@@ -171,7 +95,7 @@ fn pack(lines: cli.FileOrDash, out: cli.File) {
   // An earlier command in a pipe may have failed, and the output may be the file that it read.
   if spots.is_empty() { fail Refusal.no_spots }
 
-  save_spots(out, spots)
+  save_spots(out.path(), spots)
 }
 
 fn read_spots(file: cli.FileOrDash) -> List<Spot> {
@@ -258,11 +182,10 @@ fn fix(file: cli.FileOrDash, options: Find, out: cli.File) {
   }
 
   // It writes just the output, which is none of its inputs.
-  claim never uses files except [files.read, io.save_or_print]
   claim before io.save_or_print(path, _) {
     path == out.path()
-      and is_known_apart(out.path(), file)
-      and every listed in options.known { is_known_apart(out.path(), listed) }
+      and was_seen_to_differ(out.path(), file)
+      and every listed in options.known { was_seen_to_differ(out.path(), listed) }
   }
 
   // It saves the spots with the rulings carried out, and only then prints those same rulings.
@@ -278,25 +201,13 @@ fn fix(file: cli.FileOrDash, options: Find, out: cli.File) {
 
   claim if succeeds { print_rulings returned _ }
 
-  if is_input(out.path(), file) { fail Refusal.out_is_input }
-  for at, listed in options.known {
-    invariant every done in 0..at { is_known_apart(out.path(), options.known[done]) }
-
-    if is_input(out.path(), listed) { fail Refusal.out_is_input }
-  }
-
-  // The table or the summary would be mixed in with the spots, which only a dry run can afford.
-  if is_standard_stream(out.path()) and not io.is_same_file(out.path(), "/dev/null") {
-    fail Refusal.out_is_standard_stream
-  }
-
-  check_replaceable(out.path())
+  output.check(out.path(), [file] + options.known, will_print: true)
   known = read_known(file, options)
   spots = read_spots(file)
   if spots.is_empty() { fail Refusal.no_spots }
 
   rulings = rule_on_busts(spots, options.window(), options.ratio, known)
-  save_spots(out, corrected(spots, rulings))
+  save_spots(out.path(), corrected(spots, rulings))
   print_rulings(rulings)
   fixed_count = rulings.count(ruling => ruling.action is :fixed)
   io.print_error("fixed {fixed_count.with_commas()} of {bust_summary(rulings.size, spots.size)}")
@@ -323,8 +234,8 @@ fn list(file: cli.FileOrDash) {
 fn run(command: Command) {
   match command {
     :find(file, options) => find(file, options)
-    :fix(file, options, output) => fix(file, options, output.out)
-    :pack(lines, output) => pack(lines, output.out)
+    :fix(file, options, Output { out }) => fix(file, options, out)
+    :pack(lines, Output { out }) => pack(lines, out)
     :list(file) => list(file)
   }
 }
@@ -340,16 +251,12 @@ fn main() -> u8 {
       spot_file.Damaged(damage) => complain(1, "can't use this file: {damage}")
       Refusal(:bad_line(number, problem)) => complain(1, "line {number}: {problem.message}")
       Refusal(:no_spots) => complain(1, "the input has no spots")
-      Refusal(:out_is_input) => complain(2, "--out would overwrite the input")
-      Refusal(:out_is_standard_stream) =>
-        complain(2, "--out can't be standard output or standard error")
-      Refusal(:out_is_not_spots) =>
-        complain(2, "--out would overwrite something that isn't a spot file")
       Refusal(:bad_known_call(name, number)) =>
         complain(1, "--known {name}: line {number}: {spot_text.Problem.bad_call.message}")
       Refusal(:no_known_calls(name)) => complain(1, "--known {name}: the list has no calls")
       Refusal(:stdin_twice) => complain(2, "the spot file and --known can't both be standard input")
       Refusal(:stdin_for_two_lists) => complain(2, "only one --known list can be standard input")
+      output.Refusal(refusal) => complain(2, refusal.message)
       io.Error(e) => complain(2, "{e}")
     }
   }
