@@ -3,8 +3,8 @@ import cli
 import io
 import system
 import ./busts { Ratio, Ruling, find_busts, rule_on_busts }
-import ./callsign { Call }
 import ./corrections { corrected, is_corrected }
+import ./inputs { read_known, read_spots, read_text_spots }
 import ./output { save_spots, was_seen_replaceable, was_seen_to_differ }
 import ./report { bust_summary, bust_table, ruling_table }
 import ./spot { Spot }
@@ -52,103 +52,33 @@ claim before io.save_or_print(out, _) { out is some(path) and was_seen_replaceab
 // No command changes a file in any other way.
 claim never uses files except [files.read, io.save_or_print]
 
-type Refusal =
-  | bad_line(Int, spot_text.Problem)
-  | no_spots
-  | bad_known_call(list_name: Text, line_number: Int)
-  | no_known_calls(list_name: Text)
-  | stdin_twice
-  | stdin_for_two_lists
-
-// Passes on each line that isn't blank or a comment, with its number in the file.
-fn each_entry<E>(file: cli.FileOrDash, handle: fn(Int, [u8]) fails E) {
-  var line_number = 0
-  io.reader_or_stdin(file.path()).each_line(text => {
-    // each_line stops at LF or CR LF, but a lone CR ends a line too.
-    for line in text.split('\r') {
-      line_number += 1
-      if line.trim().is_empty() or line.trim().starts_with("#") { continue }
-      handle(line_number, line)
-    }
-  })
-}
-
-fn pack(lines: cli.FileOrDash, out: cli.File) {
+fn pack(text: cli.FileOrDash, out: cli.File) {
   // Nothing is written after a bad line, or over the input.
   claim before io.save_or_print(_, _) { spot_text.parse never failed }
   claim before io.save_or_print(path, _) {
-    path == out.path() and was_seen_to_differ(out.path(), lines)
+    path == out.path() and was_seen_to_differ(out.path(), text)
   }
 
   // Unless it has read a spot, it writes nothing and fails.
   claim before io.save_or_print(_, _) { spot_text.parse returned _ }
   claim if succeeds { spot_text.parse returned _ }
 
-  output.check(out.path(), [lines], will_print: false)
-
-  var spots = List<Spot>()
-  each_entry(lines, (line_number, line) => {
-    spot = spot_text.parse(line) catch problem { fail Refusal.bad_line(line_number, problem) }
-    spots.push(spot)
-  })
+  output.check(out.path(), [text], will_print: false)
+  spots = read_text_spots(text)
 
   // An earlier command in a pipe may have failed, and the output may be the file that it read.
-  if spots.is_empty() { fail Refusal.no_spots }
+  if spots.is_empty() { fail inputs.Unusable.no_spots }
 
   save_spots(out.path(), spots)
-}
-
-fn read_spots(file: cli.FileOrDash) -> List<Spot> {
-  claim if succeeds {
-    any io.Reader.read_all(_) returned contents { spot_file.is_file_of(contents, result) }
-  }
-
-  spot_file.decode(io.reader_or_stdin(file.path()).read_all())
-}
-
-const spaces_and_tabs = ascii_set(" \t")
-
-fn read_list(listed: cli.FileOrDash) -> Set<Call> {
-  claim if succeeds { not result.is_empty() }
-
-  var calls = Set<Call>()
-  each_entry(listed, (line_number, line) => {
-    call = Call.parse(line.trim_chars(spaces_and_tabs))
-      else fail Refusal.bad_known_call(listed.text(), line_number)
-    calls.add(call)
-  })
-
-  if calls.is_empty() { fail Refusal.no_known_calls(listed.text()) }
-  calls
-}
-
-// Returns the calls that are on any of the operator's lists.
-fn read_known(file: cli.FileOrDash, options: Find) -> Set<Call> {
-  claim if succeeds { result.is_empty() == options.known.is_empty() }
-
-  // Each list is read, and none of its calls is dropped.
-  claim if succeeds {
-    every listed in options.known {
-      any read_list(asked) returned calls {
-        identical(asked, listed) and every call in calls { result.has(call) }
-      }
-    }
-  }
-
-  dashes = options.known.count(listed => listed.path() is none)
-  if dashes > 0 and file.path() is none { fail Refusal.stdin_twice }
-  if dashes > 1 { fail Refusal.stdin_for_two_lists }
-
-  var known = Set<Call>()
-  for listed in options.known { known.add_all(read_list(listed)) }
-  known
 }
 
 fn find(file: cli.FileOrDash, options: Find) {
   // All of the file's spots are searched, with the operator's settings, and every bust is printed.
   claim before find_busts(searched, within, times, spared) {
     (last read_spots(file) returned all and searched == all)
-      and (last read_known(file, options) returned calls and identical(spared, calls))
+      and (last read_known(lists) returned calls
+        and identical(lists, options.known)
+        and identical(spared, calls))
       and within.hertz == options.hertz
       and within.seconds == options.time.seconds()
       and times == options.ratio
@@ -158,7 +88,8 @@ fn find(file: cli.FileOrDash, options: Find) {
     any find_busts(_, _, _, _) returned all { io.printed() == bust_table(all).bytes }
   }
 
-  known = read_known(file, options)
+  inputs.check_stdin(file, options.known)
+  known = read_known(options.known)
   spots = read_spots(file)
   busts = find_busts(spots, options.window(), options.ratio, known)
   io.with_stdout(add => add(bust_table(busts)))
@@ -175,7 +106,9 @@ fn fix(file: cli.FileOrDash, options: Find, out: cli.File) {
   // It searches what `find` would, with the same settings.
   claim before rule_on_busts(searched, within, times, spared) {
     (last read_spots(file) returned all and searched == all)
-      and (last read_known(file, options) returned calls and identical(spared, calls))
+      and (last read_known(lists) returned calls
+        and identical(lists, options.known)
+        and identical(spared, calls))
       and within.hertz == options.hertz
       and within.seconds == options.time.seconds()
       and times == options.ratio
@@ -202,9 +135,10 @@ fn fix(file: cli.FileOrDash, options: Find, out: cli.File) {
   claim if succeeds { print_rulings returned _ }
 
   output.check(out.path(), [file] + options.known, will_print: true)
-  known = read_known(file, options)
+  inputs.check_stdin(file, options.known)
+  known = read_known(options.known)
   spots = read_spots(file)
-  if spots.is_empty() { fail Refusal.no_spots }
+  if spots.is_empty() { fail inputs.Unusable.no_spots }
 
   rulings = rule_on_busts(spots, options.window(), options.ratio, known)
   save_spots(out.path(), corrected(spots, rulings))
@@ -235,7 +169,7 @@ fn run(command: Command) {
   match command {
     :find(file, options) => find(file, options)
     :fix(file, options, Output { out }) => fix(file, options, out)
-    :pack(lines, Output { out }) => pack(lines, out)
+    :pack(text, Output { out }) => pack(text, out)
     :list(file) => list(file)
   }
 }
@@ -249,13 +183,8 @@ fn main() -> u8 {
   run(options.command) catch failure {
     return match failure {
       spot_file.Damaged(damage) => complain(1, "can't use this file: {damage}")
-      Refusal(:bad_line(number, problem)) => complain(1, "line {number}: {problem.message}")
-      Refusal(:no_spots) => complain(1, "the input has no spots")
-      Refusal(:bad_known_call(name, number)) =>
-        complain(1, "--known {name}: line {number}: {spot_text.Problem.bad_call.message}")
-      Refusal(:no_known_calls(name)) => complain(1, "--known {name}: the list has no calls")
-      Refusal(:stdin_twice) => complain(2, "the spot file and --known can't both be standard input")
-      Refusal(:stdin_for_two_lists) => complain(2, "only one --known list can be standard input")
+      inputs.Unusable(input) => complain(1, input.message())
+      inputs.StdinClash(clash) => complain(2, clash.message)
       output.Refusal(refusal) => complain(2, refusal.message)
       io.Error(e) => complain(2, "{e}")
     }
