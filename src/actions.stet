@@ -10,71 +10,53 @@ pub data Ruling { bust: Bust, action: Action }
 
 // Whether another call qualifies for the spot, and was heard just as often as the suggested one.
 // Only a known call can tie with a known one.
-pub spec fn is_tie(
-  bust: Bust,
-  spots: [Spot],
-  window: Window,
-  ratio: Ratio,
-  known: Set<Call>,
-) -> Bool {
+pub spec fn is_tie(bust: Bust, spots: [Spot], settings: Settings) -> Bool {
   any other in spots {
     other.call != bust.likely_call
-      and (known.has(other.call) or not known.has(bust.likely_call))
-      and qualifies(other.call, bust.spot, spots, window, ratio)
-      and times_heard(spots, other.call, bust.spot, window) == bust.likely_heard
+      and (settings.known.has(other.call) or not settings.known.has(bust.likely_call))
+      and qualifies(other.call, bust.spot, spots, settings)
+      and times_heard(spots, other.call, bust.spot, settings.window) == bust.likely_heard
   }
 }
 
 // Whether a call one edit from the suggested one was heard the ratio times as often, around the
 // flagged spot.
-pub spec fn is_outnumbered(bust: Bust, spots: [Spot], window: Window, ratio: Ratio) -> Bool {
+pub spec fn is_outnumbered(bust: Bust, spots: [Spot], settings: Settings) -> Bool {
   any other in spots {
     one_edit_apart(other.call.characters(), bust.likely_call.characters())
-      and times_heard(spots, other.call, bust.spot, window) * 100 >= bust.likely_heard * ratio.units
+      and times_heard(spots, other.call, bust.spot, settings.window) * 100
+        >= bust.likely_heard * settings.ratio.units
   }
 }
 
 // Whether a call qualifies to replace each of the suggested call's spots in the window.
-pub spec fn is_all_suspect(bust: Bust, spots: [Spot], window: Window, ratio: Ratio) -> Bool {
+pub spec fn is_all_suspect(bust: Bust, spots: [Spot], settings: Settings) -> Bool {
   every other in spots {
-    if other.call == bust.likely_call and window.holds(bust.spot, other) {
-      is_suspect(other, spots, window, ratio)
+    if other.call == bust.likely_call and settings.window.holds(bust.spot, other) {
+      is_suspect(other, spots, settings)
     }
   }
 }
 
-pub spec fn action_due(
-  bust: Bust,
-  spots: [Spot],
-  window: Window,
-  ratio: Ratio,
-  known: Set<Call>,
-) -> Action {
-  if is_tie(bust, spots, window, ratio, known) { return :tie }
-  if known.has(bust.likely_call) { return :fixed }
-  if is_outnumbered(bust, spots, window, ratio) { return :chain }
-  if is_all_suspect(bust, spots, window, ratio) { return :chain }
+pub spec fn action_due(bust: Bust, spots: [Spot], settings: Settings) -> Action {
+  if is_tie(bust, spots, settings) { return :tie }
+  if settings.known.has(bust.likely_call) { return :fixed }
+  if is_outnumbered(bust, spots, settings) { return :chain }
+  if is_all_suspect(bust, spots, settings) { return :chain }
   :fixed
 }
 
 // Returns the busts that `find_busts` does, each with what to do about it.
-pub fn rule_on_busts(
-  spots: [Spot],
-  window: Window,
-  ratio: Ratio,
-  known: Set<Call>,
-) -> List<Ruling> {
-  claim result.map(ruling => ruling.bust) == find_busts(spots, window, ratio, known)
-  claim every ruling in result {
-    ruling.action == action_due(ruling.bust, spots, window, ratio, known)
-  }
+pub fn rule_on_busts(spots: [Spot], settings: Settings) -> List<Ruling> {
+  claim result.map(ruling => ruling.bust) == find_busts(spots, settings)
+  claim every ruling in result { ruling.action == action_due(ruling.bust, spots, settings) }
 
   // A spot is only changed to a call that has a spot in its windows which isn't flagged.
   claim every ruling in result {
     if ruling.action is :fixed {
       any witness in spots {
         witness.call == ruling.bust.likely_call
-          and window.holds(ruling.bust.spot, witness)
+          and settings.window.holds(ruling.bust.spot, witness)
           and every other in result { other.bust.spot != witness }
       }
     }
@@ -83,7 +65,7 @@ pub fn rule_on_busts(
   claim never panics
   claim terminates
 
-  search = Search(spots, window, ratio, known)
+  search = Search(spots, settings)
   busts = search.busts_in_order()
   neighbours = search.neighbours_for(busts)
   flagged = search.flagged_tracks(busts)
@@ -95,20 +77,16 @@ pub fn rule_on_busts(
 
 // A list can't steer a spot to a call that isn't on it. Unless a known call is suggested, a flagged
 // spot gets the row and the action that it would with no list.
-pub proof fn a_list_only_favours_its_own_calls(
-  spots: List<Spot>,
-  window: Window,
-  ratio: Ratio,
-  known: Set<Call>,
-) {
-  spec with_list = rule_on_busts(spots, window, ratio, known)
-  spec without_list = rule_on_busts(spots, window, ratio, Set<Call>())
+pub proof fn a_list_only_favours_its_own_calls(spots: List<Spot>, settings: Settings) {
+  spec no_list = Settings { ..settings, known: Set<Call>() }
+  spec with_list = rule_on_busts(spots, settings)
+  spec without_list = rule_on_busts(spots, no_list)
   claim every a in with_list {
     every b in without_list {
-      if a.bust.spot == b.bust.spot and not known.has(a.bust.likely_call) { a == b }
+      if a.bust.spot == b.bust.spot and not settings.known.has(a.bust.likely_call) { a == b }
     }
   } by {
-    unknown_suggestion_is_the_usual_one(a.bust, b.bust, spots, window, ratio, known, Set<Call>())
+    unknown_suggestion_is_the_usual_one(a.bust, b.bust, spots, settings, no_list)
   }
 }
 
@@ -144,13 +122,15 @@ fn Search.neighbours_for(self, busts: [Bust]) -> Map<Call, List<Neighbour>> {
 
 fn Search.limit_of(self, station: Station, bust_count: Size) -> Size {
   proved require station.is_from(@spots)
-  claim every centre: Spot { times_heard(@spots, station.call, centre, @window) <= result } by {
-    track_has_every_hearing(@spots, station, centre, @window)
+  claim every centre: Spot {
+    times_heard(@spots, station.call, centre, @settings.window) <= result
+  } by {
+    track_has_every_hearing(@spots, station, centre, @settings.window)
   }
 
   // A tight limit takes a count for each of the station's spots, and saves two a bust at most.
   spot_count = station.track.spots.size
-  if spot_count > 2 * bust_count { spot_count } else { station.track.count_limit(@window) }
+  if spot_count > 2 * bust_count { spot_count } else { station.track.count_limit(@settings.window) }
 }
 
 fn Search.neighbours_of(self, call: Call, limits: [Size]) -> List<Neighbour> {
@@ -181,51 +161,52 @@ fn Search.action(
   neighbours: Map<Call, List<Neighbour>>,
   flagged: Map<Call, Track>,
 ) -> Action {
-  proved require is_justified(bust, @spots, @window, @ratio)
+  proved require is_justified(bust, @spots, @settings)
   proved require @covers(neighbours, bust.spot.call) and @covers(neighbours, bust.likely_call)
   proved require @are_flagged(flagged)
-  claim result == action_due(bust, @spots, @window, @ratio, @known)
+  claim result == action_due(bust, @spots, @settings)
 
   if @any_ties(neighbours[bust.spot.call], bust) { return :tie }
-  if @known.has(bust.likely_call) { return :fixed }
+  if @settings.known.has(bust.likely_call) { return :fixed }
   if @any_outnumbers(neighbours[bust.likely_call], bust) { return :chain }
   if @is_all_flagged(flagged, bust) { return :chain }
   :fixed
 }
 
 fn Search.any_ties(self, others: [Neighbour], bust: Bust) -> Bool {
-  proved require is_justified(bust, @spots, @window, @ratio)
+  proved require is_justified(bust, @spots, @settings)
   proved require @are_neighbours(others, bust.spot.call)
-  claim result == is_tie(bust, @spots, @window, @ratio, @known)
+  claim result == is_tie(bust, @spots, @settings)
 
   proof only_neighbours_are_heard_enough(self, others, bust.spot.call, bust.spot)
-  is_known = @known.has(bust.likely_call)
+  prove bust.likely_heard > 0
+  is_known = @settings.known.has(bust.likely_call)
   others.any(
     other => other.limit >= bust.likely_heard
       and @stations[other.id].call != bust.likely_call
-      and (not is_known or @known.has(@stations[other.id].call))
+      and (not is_known or @settings.known.has(@stations[other.id].call))
       and @heard_around(other.id, bust.spot) == bust.likely_heard
   )
 }
 
 fn Search.any_outnumbers(self, others: [Neighbour], bust: Bust) -> Bool {
-  proved require is_justified(bust, @spots, @window, @ratio)
+  proved require is_justified(bust, @spots, @settings)
   proved require @are_neighbours(others, bust.likely_call)
-  claim result == is_outnumbered(bust, @spots, @window, @ratio)
+  claim result == is_outnumbered(bust, @spots, @settings)
 
   proof only_neighbours_are_heard_enough(self, others, bust.likely_call, bust.spot)
   others.any(
-    other => outnumbers(other.limit, bust.likely_heard, @ratio)
-      and outnumbers(@heard_around(other.id, bust.spot), bust.likely_heard, @ratio)
+    other => outnumbers(other.limit, bust.likely_heard, @settings.ratio)
+      and outnumbers(@heard_around(other.id, bust.spot), bust.likely_heard, @settings.ratio)
   )
 }
 
 fn Search.is_all_flagged(self, flagged: Map<Call, Track>, bust: Bust) -> Bool {
-  proved require is_justified(bust, @spots, @window, @ratio) and not @known.has(bust.likely_call)
+  proved require is_justified(bust, @spots, @settings) and not @settings.known.has(bust.likely_call)
   proved require @are_flagged(flagged)
-  claim result == is_all_suspect(bust, @spots, @window, @ratio)
+  claim result == is_all_suspect(bust, @spots, @settings)
 
   proof all_suspect_if_counts_agree(self, bust)
   flagged.get(bust.likely_call) is some(track)
-    and track.count_around(bust.spot, @window) == bust.likely_heard
+    and track.count_around(bust.spot, @settings.window) == bust.likely_heard
 }

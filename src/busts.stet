@@ -11,6 +11,9 @@ import ./window { Track, Window, counts_around }
 // would each be flagged in favour of the other.
 pub type Ratio = Decimal(2) where it > 1, "must be more than 1"
 
+// What the operator chooses. The known calls are real ones, from the operator's lists.
+pub data Settings { window: Window, ratio: Ratio, known: Set<Call> }
+
 // Both counts are of the spots in the window around `spot`, so `heard` includes the spot itself.
 pub data Bust { spot: Spot, heard: Size, likely_call: Call, likely_heard: Size }
 
@@ -19,26 +22,26 @@ spec fn times_heard(spots: [Spot], call: Call, centre: Spot, window: Window) -> 
 }
 
 // Whether the spots bear out all that the bust says.
-pub spec fn is_justified(bust: Bust, spots: [Spot], window: Window, ratio: Ratio) -> Bool {
+pub spec fn is_justified(bust: Bust, spots: [Spot], settings: Settings) -> Bool {
   spots.has(bust.spot)
     and bust.likely_call != bust.spot.call
     and one_edit_apart(bust.likely_call.characters(), bust.spot.call.characters())
-    and bust.heard == times_heard(spots, bust.spot.call, bust.spot, window)
-    and bust.likely_heard == times_heard(spots, bust.likely_call, bust.spot, window)
-    and bust.likely_heard * 100 >= bust.heard * ratio.units
+    and bust.heard == times_heard(spots, bust.spot.call, bust.spot, settings.window)
+    and bust.likely_heard == times_heard(spots, bust.likely_call, bust.spot, settings.window)
+    and bust.likely_heard * 100 >= bust.heard * settings.ratio.units
 }
 
 // Whether the call is one edit from the spot's, and was heard often enough around it.
-spec fn qualifies(call: Call, spot: Spot, spots: [Spot], window: Window, ratio: Ratio) -> Bool {
+spec fn qualifies(call: Call, spot: Spot, spots: [Spot], settings: Settings) -> Bool {
   one_edit_apart(call.characters(), spot.call.characters())
-    and times_heard(spots, call, spot, window) * 100
-      >= times_heard(spots, spot.call, spot, window) * ratio.units
+    and times_heard(spots, call, spot, settings.window) * 100
+      >= times_heard(spots, spot.call, spot, settings.window) * settings.ratio.units
 }
 
 // Whether any call in the file qualifies to replace the spot's.
-pub spec fn is_suspect(spot: Spot, spots: [Spot], window: Window, ratio: Ratio) -> Bool {
+pub spec fn is_suspect(spot: Spot, spots: [Spot], settings: Settings) -> Bool {
   opaque
-  any other in spots { qualifies(other.call, spot, spots, window, ratio) }
+  any other in spots { qualifies(other.call, spot, spots, settings) }
 }
 
 spec fn times_reported(busts: [Bust], spot: Spot) -> Int { busts.count(bust => bust.spot == spot) }
@@ -51,32 +54,30 @@ spec fn Bust.is_as_good_as(self, call: Call, heard: Int, known: Set<Call>) -> Bo
 }
 
 // Whether no call that qualifies would be a better suggestion.
-pub spec fn is_best(
-  bust: Bust,
-  spots: [Spot],
-  window: Window,
-  ratio: Ratio,
-  known: Set<Call>,
-) -> Bool {
+pub spec fn is_best(bust: Bust, spots: [Spot], settings: Settings) -> Bool {
   opaque
   every other in spots {
-    if qualifies(other.call, bust.spot, spots, window, ratio) {
-      bust.is_as_good_as(other.call, times_heard(spots, other.call, bust.spot, window), known)
+    if qualifies(other.call, bust.spot, spots, settings) {
+      bust.is_as_good_as(
+        other.call,
+        times_heard(spots, other.call, bust.spot, settings.window),
+        settings.known,
+      )
     }
   }
 }
 
 // Returns a bust for each spot that has one, in order of time, then frequency, then call. The known
 // calls have none, and are suggested ahead of the others that qualify.
-pub fn find_busts(spots: [Spot], window: Window, ratio: Ratio, known: Set<Call>) -> List<Bust> {
-  claim every bust in result { is_justified(bust, spots, window, ratio) }
-  claim every bust in result { is_best(bust, spots, window, ratio, known) }
-  claim every bust in result { not known.has(bust.spot.call) }
+pub fn find_busts(spots: [Spot], settings: Settings) -> List<Bust> {
+  claim every bust in result { is_justified(bust, spots, settings) }
+  claim every bust in result { is_best(bust, spots, settings) }
+  claim every bust in result { not settings.known.has(bust.spot.call) }
 
   // No bust is missed or repeated. Identical records are different spots, so each gets a bust.
   claim every spot: Spot {
     times_reported(result, spot)
-      == if is_suspect(spot, spots, window, ratio) and not known.has(spot.call) {
+      == if is_suspect(spot, spots, settings) and not settings.known.has(spot.call) {
         spots.count_of(spot)
       } else {
         0
@@ -92,24 +93,17 @@ pub fn find_busts(spots: [Spot], window: Window, ratio: Ratio, known: Set<Call>)
   claim never panics
   claim terminates
 
-  Search(spots, window, ratio, known).busts_in_order()
+  Search(spots, settings).busts_in_order()
 }
 
 // So identical records always get the same bust.
-pub proof fn one_bust_for_a_spot(
-  a: Bust,
-  b: Bust,
-  spots: [Spot],
-  window: Window,
-  ratio: Ratio,
-  known: Set<Call>,
-) {
-  require is_justified(a, spots, window, ratio), is_best(a, spots, window, ratio, known)
-  require is_justified(b, spots, window, ratio), is_best(b, spots, window, ratio, known)
+pub proof fn one_bust_for_a_spot(a: Bust, b: Bust, spots: [Spot], settings: Settings) {
+  require is_justified(a, spots, settings), is_best(a, spots, settings)
+  require is_justified(b, spots, settings), is_best(b, spots, settings)
   claim if a.spot == b.spot { a == b }
 
-  best_is_as_good_as_any(a, b, spots, window, ratio, known)
-  best_is_as_good_as_any(b, a, spots, window, ratio, known)
+  best_is_as_good_as_any(a, b, spots, settings)
+  best_is_as_good_as_any(b, a, spots, settings)
 }
 
 fn outnumbers(count: Size, other_count: Size, ratio: Ratio) -> Bool {
@@ -150,9 +144,7 @@ fn stations_in(spots: [Spot]) -> List<Station> {
 
 type Search {
   spots: ProofOnly<List<Spot>>,
-  window: Window,
-  ratio: Ratio,
-  known: Set<Call>,
+  settings: Settings,
   stations: List<Station>,
   rivals: SimilarCalls,  // The stations that were heard often enough to be suggested.
 }
@@ -163,22 +155,21 @@ type Search {
   claim every spot: Spot { copies_in(@stations, spot) == @spots.count_of(spot) }
   claim @rivals.ids_are_below(@stations.size)
   claim every id, station in @stations {
-    if station.track.spots.size * 100 >= @ratio.units { @rivals.has(station.call, id) }
+    if station.track.spots.size * 100 >= @settings.ratio.units { @rivals.has(station.call, id) }
   }
 
-fn Search.new(spots: [Spot], window: Window, ratio: Ratio, known: Set<Call>) -> Search {
-  claim result.spots == spots and result.window == window and result.ratio == ratio
-  claim identical(result.known, known)
+fn Search.new(spots: [Spot], settings: Settings) -> Search {
+  claim result.spots == spots and identical(result.settings, settings)
 
   stations = stations_in(spots)
   var rivals = SimilarCalls()
   for id, station in stations {
     invariant rivals.ids_are_below(id)
 
-    if outnumbers(station.track.spots.size, 1, ratio) { rivals.add(station.call, id) }
+    if outnumbers(station.track.spots.size, 1, settings.ratio) { rivals.add(station.call, id) }
   }
 
-  Search { spots: proof_only(spots), window, ratio, known, stations, rivals }
+  Search { spots: proof_only(spots), settings, stations, rivals }
 }
 
 fn Search.busts_in_order(self) -> List<Bust> {
@@ -203,7 +194,7 @@ fn Search.busts_of(self, station: Station) -> List<Bust> {
   claim every bust in result { @is_right(bust) }
   claim @reports_all(result, station.track.spots)
 
-  if @known.has(station.call) { return [] }
+  if @settings.known.has(station.call) { return [] }
   verdicts = @verdicts(station)
   proof reports_follow_verdicts(self, verdicts, station.track.spots)
   verdicts.filter_map(bust => bust)
@@ -239,7 +230,7 @@ fn Search.verdicts(self, station: Station) -> List<Bust?> {
 
   prove every id, rival in @stations { @allow_for(best, station.track, rival.call) } by {
     prove every spot in station.track.spots {
-      if qualifies(rival.call, spot, @spots, @window, @ratio) { ids.has(id) }
+      if qualifies(rival.call, spot, @spots, @settings) { ids.has(id) }
     } by {
       only_indexed_calls_qualify(self, spot, id)
     }
@@ -279,19 +270,19 @@ fn Search.contested_spots(self, station: Station, own_counts: [Size], ids: [Size
 
   if ids.is_empty() { return [] }
   pool = Track(ids.flat_map(id => @stations[id].track.spots))
-  pooled = counts_around(pool, station.track, @window)
+  pooled = counts_around(pool, station.track, @settings.window)
   prove every id in ids {
     every at, centre in station.track.spots {
-      if qualifies(@stations[id].call, centre, @spots, @window, @ratio) {
-        pooled[at] * 100 >= own_counts[at] * @ratio.units
+      if qualifies(@stations[id].call, centre, @spots, @settings) {
+        pooled[at] * 100 >= own_counts[at] * @settings.ratio.units
       }
     }
   } by {
     pool_has_every_hearing(self, ids, id, centre)
-    prove times_heard(@spots, @stations[id].call, centre, @window) <= pooled[at]
+    prove times_heard(@spots, @stations[id].call, centre, @settings.window) <= pooled[at]
   }
 
-  station.positions().filter(at => outnumbers(pooled[at], own_counts[at], @ratio))
+  station.positions().filter(at => outnumbers(pooled[at], own_counts[at], @settings.ratio))
 }
 
 // Suggests the rival wherever it qualifies and is the best so far. `counts` has how often it was
@@ -311,7 +302,7 @@ fn Search.try_rival(
   proved require @are_counts(own_counts, station.call, station.track)
   proved require counts.size == positions.size and every nth, at in positions {
     at < station.track.spots.size
-      and counts[nth] == times_heard(@spots, rival, station.track.spots[at], @window)
+      and counts[nth] == times_heard(@spots, rival, station.track.spots[at], @settings.window)
   }
 
   proved require @only_qualifies_at(rival, station.track, positions)
@@ -332,18 +323,18 @@ fn Search.try_rival(
     }
 
     (heard, likely_heard) = (own_counts[at], counts[nth])
-    if not outnumbers(likely_heard, heard, @ratio) { continue }
+    if not outnumbers(likely_heard, heard, @settings.ratio) { continue }
     bust = Bust { spot: station.track.spots[at], heard, likely_call: rival, likely_heard }
-    if bust.beats(best[at], @known) { best[at] = bust }
+    if bust.beats(best[at], @settings.known) { best[at] = bust }
   }
 }
 
 fn Search.heard_around(self, id: Size, centre: Spot) -> Size {
   proved require id < @stations.size
-  claim result == times_heard(@spots, @stations[id].call, centre, @window)
+  claim result == times_heard(@spots, @stations[id].call, centre, @settings.window)
 
-  proof track_has_every_hearing(@spots, @stations[id], centre, @window)
-  @stations[id].track.count_around(centre, @window)
+  proof track_has_every_hearing(@spots, @stations[id], centre, @settings.window)
+  @stations[id].track.count_around(centre, @settings.window)
 }
 
 // Counts how often the station was heard around each of the centres.
@@ -351,7 +342,7 @@ fn Search.count_around(self, station: Station, centres: Track) -> List<Size> {
   proved require station.is_from(@spots)
   claim @are_counts(result, station.call, centres)
 
-  counts_around(station.track, centres, @window)
+  counts_around(station.track, centres, @settings.window)
 }
 
 // Of two suggestions for one spot, a known call wins, then the one that was heard more, and then

@@ -7,7 +7,7 @@ fn repeated(count: Size, call: Str, hertz: u64 = 7000, time: u32 = 600) -> List<
 }
 
 fn verdicts(spots: [Spot], ratio: Ratio, known: [Text] = []) -> List<Text> {
-  find_busts(spots, near, ratio, calls(known))
+  find_busts(spots, Settings { window: near, ratio, known: calls(known) })
     .map(bust => "{bust.spot.call} {bust.heard} {bust.likely_call} {bust.likely_heard}")
 }
 
@@ -95,7 +95,11 @@ test "a busy call's stray spot is flagged in favour of a rare call, but not of s
 
 // The actions for the spots of K1AB, at a ratio of 2.
 fn actions(others: [Spot], known: [Text] = []) -> List<Action> {
-  rule_on_busts(repeated(1, "K1AB") + others, near, 2, calls(known))
+  rule_on_busts(repeated(1, "K1AB") + others, Settings {
+    window: near,
+    ratio: 2,
+    known: calls(known),
+  })
     .filter(ruling => "{ruling.bust.spot.call}" == "K1AB")
     .map(ruling => ruling.action)
 }
@@ -258,12 +262,12 @@ test "matches a plain model" (
   hundredths = 125 + 25 * quarters
   window = Window { hertz: u64(hertz), seconds }
   for known in [List<Text>(), listed.map(at => sample_calls[at])] {
+    settings = Settings { window, ratio: Ratio.units(hundredths), known: calls(known) }
     busts = model(spots, hertz, seconds, hundredths, known)
-    expect find_busts(spots, window, Ratio.units(hundredths), calls(known)) == busts
-    expect rule_on_busts(spots, window, Ratio.units(hundredths), calls(known))
-      == busts.map(bust => {
-        nearby = spots_near(bust.spot, spots, hertz, seconds)
-        Ruling { bust, action: model_action(bust, busts, nearby, hundredths, known) }
-      })
+    expect find_busts(spots, settings) == busts
+    expect rule_on_busts(spots, settings) == busts.map(bust => {
+      nearby = spots_near(bust.spot, spots, hertz, seconds)
+      Ruling { bust, action: model_action(bust, busts, nearby, hundredths, known) }
+    })
   }
 }

@@ -4,13 +4,17 @@ part of busts
 
 spec fn Search.is_right(self, bust: Bust) -> Bool {
   opaque
-  is_justified(bust, @spots, @window, @ratio)
-    and is_best(bust, @spots, @window, @ratio, @known)
-    and not @known.has(bust.spot.call)
+  is_justified(bust, @spots, @settings)
+    and is_best(bust, @spots, @settings)
+    and not @settings.known.has(bust.spot.call)
 }
 
 spec fn Search.busts_due(self, spot: Spot, copies: Int) -> Int {
-  if is_suspect(spot, @spots, @window, @ratio) and not @known.has(spot.call) { copies } else { 0 }
+  if is_suspect(spot, @spots, @settings) and not @settings.known.has(spot.call) {
+    copies
+  } else {
+    0
+  }
 }
 
 // Whether there's one bust for each of these spots that's suspect, and no other.
@@ -28,16 +32,20 @@ spec fn copies_in(stations: [Station], spot: Spot) -> Int {
 spec fn Search.are_justified(self, verdicts: [Bust?], track: Track) -> Bool {
   verdicts.size == track.spots.size and every at, verdict in verdicts {
     if verdict is some(bust) {
-      bust.spot == track.spots[at] and is_justified(bust, @spots, @window, @ratio)
+      bust.spot == track.spots[at] and is_justified(bust, @spots, @settings)
     }
   }
 }
 
 // Whether the spot's verdict is a bust that's as good as this call, if the call qualifies.
 spec fn Search.allows_for(self, verdict: Bust?, spot: Spot, call: Call) -> Bool {
-  if qualifies(call, spot, @spots, @window, @ratio) {
+  if qualifies(call, spot, @spots, @settings) {
     verdict is some(bust)
-      and bust.is_as_good_as(call, times_heard(@spots, call, spot, @window), @known)
+      and bust.is_as_good_as(
+        call,
+        times_heard(@spots, call, spot, @settings.window),
+        @settings.known,
+      )
   }
 }
 
@@ -48,18 +56,18 @@ spec fn Search.allow_for(self, verdicts: [Bust?], track: Track, call: Call) -> B
 
 spec fn Search.are_counts(self, counts: [Size], call: Call, centres: Track) -> Bool {
   counts.size == centres.spots.size and every at, centre in centres.spots {
-    counts[at] == times_heard(@spots, call, centre, @window)
+    counts[at] == times_heard(@spots, call, centre, @settings.window)
   }
 }
 
 spec fn Search.only_qualifies_at(self, call: Call, track: Track, positions: [Size]) -> Bool {
   every at, spot in track.spots {
-    if qualifies(call, spot, @spots, @window, @ratio) { positions.has(at) }
+    if qualifies(call, spot, @spots, @settings) { positions.has(at) }
   }
 }
 
 spec fn Search.is_limit(self, limit: Int, call: Call) -> Bool {
-  every centre: Spot { times_heard(@spots, call, centre, @window) <= limit }
+  every centre: Spot { times_heard(@spots, call, centre, @settings.window) <= limit }
 }
 
 // Whether these are all one edit from the call, and include every such station that's indexed.
@@ -83,16 +91,16 @@ spec fn Search.covers(self, neighbours: Map<Call, List<Neighbour>>, call: Call) 
 }
 
 spec fn Search.flagged_spots(self) -> [Spot] {
-  @spots.filter(spot => is_suspect(spot, @spots, @window, @ratio) and not @known.has(spot.call))
+  @spots.filter(spot => is_suspect(spot, @spots, @settings) and not @settings.known.has(spot.call))
 }
 
 // Whether each call's track has just its flagged spots, and a call with no track has none.
 spec fn Search.are_flagged(self, tracks: Map<Call, Track>) -> Bool {
   every call: Call {
     every centre: Spot {
-      times_heard(@flagged_spots(), call, centre, @window)
+      times_heard(@flagged_spots(), call, centre, @settings.window)
         == if tracks.get(call) is some(track) {
-          track.spots.count(spot => @window.holds(centre, spot))
+          track.spots.count(spot => @settings.window.holds(centre, spot))
         } else {
           0
         }
@@ -116,32 +124,29 @@ proof fn tracks_have_every_hearing(search: Search, flagged: [Spot], tracks: Map<
 
   prove every call, track in tracks {
     every centre: Spot {
-      times_heard(flagged, call, centre, search.window)
-        == track.spots.count(spot => search.window.holds(centre, spot))
+      times_heard(flagged, call, centre, search.settings.window)
+        == track.spots.count(spot => search.settings.window.holds(centre, spot))
     }
   } by {
-    track_has_every_hearing(flagged, Station { call, track }, centre, search.window)
+    track_has_every_hearing(flagged, Station { call, track }, centre, search.settings.window)
   }
 }
 
 proof fn fixed_spots_have_a_witness(search: Search, busts: [Bust], rulings: [Ruling]) {
   require search.reports_all(busts, search.spots)
-  require every bust in busts {
-    is_justified(bust, search.spots, search.window, search.ratio)
-  }
+  require every bust in busts { is_justified(bust, search.spots, search.settings) }
 
   require rulings.size == busts.size
   require every at, ruling in rulings {
     ruling.bust == busts[at]
-      and ruling.action
-        == action_due(ruling.bust, search.spots, search.window, search.ratio, search.known)
+      and ruling.action == action_due(ruling.bust, search.spots, search.settings)
   }
 
   claim every ruling in rulings {
     if ruling.action is :fixed {
       any witness in search.spots {
         witness.call == ruling.bust.likely_call
-          and search.window.holds(ruling.bust.spot, witness)
+          and search.settings.window.holds(ruling.bust.spot, witness)
           and every other in rulings { other.bust.spot != witness }
       }
     }
@@ -152,27 +157,27 @@ proof fn fixed_spots_have_a_witness(search: Search, busts: [Bust], rulings: [Rul
   }
 
   prove every bust in busts {
-    if action_due(bust, search.spots, search.window, search.ratio, search.known) is :fixed {
+    if action_due(bust, search.spots, search.settings) is :fixed {
       any witness in search.spots {
         witness.call == bust.likely_call
-          and search.window.holds(bust.spot, witness)
+          and search.settings.window.holds(bust.spot, witness)
           and search.busts_due(witness, 1) == 0
       }
     }
   } by {
     prove bust.likely_heard > 0
-    cases search.known.has(bust.likely_call)
+    cases search.settings.known.has(bust.likely_call)
   }
 
   prove every ruling in rulings { busts.has(ruling.bust) }
 }
 
 proof fn all_suspect_if_counts_agree(search: Search, bust: Bust) {
-  require is_justified(bust, search.spots, search.window, search.ratio)
-  require not search.known.has(bust.likely_call)
+  require is_justified(bust, search.spots, search.settings)
+  require not search.settings.known.has(bust.likely_call)
   claim bust.likely_heard > 0
-  claim is_all_suspect(bust, search.spots, search.window, search.ratio)
-    == (times_heard(search.flagged_spots(), bust.likely_call, bust.spot, search.window)
+  claim is_all_suspect(bust, search.spots, search.settings)
+    == (times_heard(search.flagged_spots(), bust.likely_call, bust.spot, search.settings.window)
       == bust.likely_heard)
 }
 
@@ -186,8 +191,8 @@ proof fn only_neighbours_are_heard_enough(
   require search.are_neighbours(others, call)
   claim every spot in search.spots {
     if one_edit_apart(spot.call.characters(), call.characters())
-        and times_heard(search.spots, spot.call, centre, search.window) * 100
-          >= search.ratio.units {
+        and times_heard(search.spots, spot.call, centre, search.settings.window) * 100
+          >= search.settings.ratio.units {
       any other in others {
         other.id < search.stations.size and search.stations[other.id].call == spot.call
       }
@@ -197,29 +202,28 @@ proof fn only_neighbours_are_heard_enough(
   // Each neighbour that was heard is some spot's call.
   claim every other in others {
     if other.id < search.stations.size
-        and times_heard(search.spots, search.stations[other.id].call, centre, search.window) > 0 {
+        and times_heard(
+          search.spots,
+          search.stations[other.id].call,
+          centre,
+          search.settings.window,
+        ) > 0 {
       any spot in search.spots { spot.call == search.stations[other.id].call }
     }
   }
 
   prove every station in search.stations {
-    times_heard(search.spots, station.call, centre, search.window) <= station.track.spots.size
+    times_heard(search.spots, station.call, centre, search.settings.window)
+      <= station.track.spots.size
   } by {
-    track_has_every_hearing(search.spots, station, centre, search.window)
+    track_has_every_hearing(search.spots, station, centre, search.settings.window)
   }
 }
 
-proof fn best_is_as_good_as_any(
-  best: Bust,
-  other: Bust,
-  spots: [Spot],
-  window: Window,
-  ratio: Ratio,
-  known: Set<Call>,
-) {
-  require is_best(best, spots, window, ratio, known), is_justified(other, spots, window, ratio)
+proof fn best_is_as_good_as_any(best: Bust, other: Bust, spots: [Spot], settings: Settings) {
+  require is_best(best, spots, settings), is_justified(other, spots, settings)
   claim if best.spot == other.spot {
-    best.is_as_good_as(other.likely_call, other.likely_heard, known)
+    best.is_as_good_as(other.likely_call, other.likely_heard, settings.known)
   }
 }
 
@@ -228,22 +232,19 @@ proof fn unknown_suggestion_is_the_usual_one(
   listed: Bust,
   usual: Bust,
   spots: [Spot],
-  window: Window,
-  ratio: Ratio,
-  known: Set<Call>,
-  no_calls: Set<Call>,
+  settings: Settings,
+  no_list: Settings,
 ) {
-  require every call: Call { not no_calls.has(call) }
-  require is_justified(listed, spots, window, ratio), is_best(listed, spots, window, ratio, known)
-  require is_justified(usual, spots, window, ratio), is_best(usual, spots, window, ratio, no_calls)
-  claim if listed.spot == usual.spot and not known.has(listed.likely_call) {
-    listed == usual
-      and action_due(listed, spots, window, ratio, known)
-        == action_due(usual, spots, window, ratio, no_calls)
+  require no_list.window == settings.window, no_list.ratio == settings.ratio
+  require every call: Call { not no_list.known.has(call) }
+  require is_justified(listed, spots, settings), is_best(listed, spots, settings)
+  require is_justified(usual, spots, no_list), is_best(usual, spots, no_list)
+  claim if listed.spot == usual.spot and not settings.known.has(listed.likely_call) {
+    listed == usual and action_due(listed, spots, settings) == action_due(usual, spots, no_list)
   }
 
-  best_is_as_good_as_any(listed, usual, spots, window, ratio, known)
-  best_is_as_good_as_any(usual, listed, spots, window, ratio, no_calls)
+  best_is_as_good_as_any(listed, usual, spots, settings)
+  best_is_as_good_as_any(usual, listed, spots, no_list)
 }
 
 proof fn track_has_every_hearing(spots: [Spot], station: Station, centre: Spot, window: Window) {
@@ -254,12 +255,12 @@ proof fn track_has_every_hearing(spots: [Spot], station: Station, centre: Spot, 
 
 proof fn pool_has_every_hearing(search: Search, ids: [Size], id: Size, centre: Spot) {
   require ids.has(id), every each in ids { each < search.stations.size }
-  claim times_heard(search.spots, search.stations[id].call, centre, search.window)
+  claim times_heard(search.spots, search.stations[id].call, centre, search.settings.window)
     <= ids
       .flat_map(each => search.stations[each].track.spots)
-      .count(spot => search.window.holds(centre, spot))
+      .count(spot => search.settings.window.holds(centre, spot))
 
-  track_has_every_hearing(search.spots, search.stations[id], centre, search.window)
+  track_has_every_hearing(search.spots, search.stations[id], centre, search.settings.window)
   last = ids.size - 1
   if ids[last] != id { pool_has_every_hearing(search, ids[..last], id, centre) }
 }
@@ -269,11 +270,11 @@ proof fn only_indexed_calls_qualify(search: Search, spot: Spot, id: Size) {
   require search.spots.has(spot), id < search.stations.size
 
   spec rival = search.stations[id]
-  claim if qualifies(rival.call, spot, search.spots, search.window, search.ratio) {
+  claim if qualifies(rival.call, spot, search.spots, search.settings) {
     search.rivals.has(rival.call, id)
   }
 
-  track_has_every_hearing(search.spots, rival, spot, search.window)
+  track_has_every_hearing(search.spots, rival, spot, search.settings.window)
 }
 
 proof fn groups_hold_every_copy(
@@ -296,13 +297,13 @@ proof fn groups_hold_every_copy(
 
 proof fn reports_follow_verdicts(search: Search, verdicts: [Bust?], spots: [Spot]) {
   require verdicts.size == spots.size
-  require every spot in spots { not search.known.has(spot.call) }
+  require every spot in spots { not search.settings.known.has(spot.call) }
   require every at, verdict in verdicts {
     if verdict is some(bust) { bust.spot == spots[at] }
   }
 
   require every at, spot in spots {
-    (verdicts[at] is not none) == is_suspect(spot, search.spots, search.window, search.ratio)
+    (verdicts[at] is not none) == is_suspect(spot, search.spots, search.settings)
   }
 
   claim search.reports_all(verdicts.filter_map(bust => bust), spots)

@@ -1,9 +1,8 @@
 // Changes the calls of the busts that are safe to correct.
-import ./busts { Ratio, Ruling, one_bust_for_a_spot, rule_on_busts }
+import ./busts { Ruling, Settings, one_bust_for_a_spot, rule_on_busts }
 import ./callsign { Call }
 import ./spot { Spot }
 import ./spot_file { is_file_of }
-import ./window { Window }
 
 // Whether the spots are the same and in the same order, except that each one that's ruled `fixed`
 // has the call that its ruling suggests.
@@ -36,16 +35,11 @@ pub fn corrected(spots: [Spot], rulings: [Ruling]) -> List<Spot> {
 }
 
 // A known call is never changed, and no row misleads, even if several are about identical records.
-pub proof fn rows_say_what_changed(
-  spots: List<Spot>,
-  window: Window,
-  ratio: Ratio,
-  known: Set<Call>,
-) {
-  spec rulings = rule_on_busts(spots, window, ratio, known)
+pub proof fn rows_say_what_changed(spots: List<Spot>, settings: Settings) {
+  spec rulings = rule_on_busts(spots, settings)
   spec after = corrected(spots, rulings)
   claim every at, spot in spots {
-    if known.has(spot.call) { after[at] == spot }
+    if settings.known.has(spot.call) { after[at] == spot }
   }
 
   claim every ruling in rulings {
@@ -61,7 +55,7 @@ pub proof fn rows_say_what_changed(
       if a.bust.spot == b.bust.spot { a == b }
     }
   } by {
-    one_bust_for_a_spot(a.bust, b.bust, spots, window, ratio, known)
+    one_bust_for_a_spot(a.bust, b.bust, spots, settings)
   }
 }
 

@@ -1,10 +1,10 @@
 import half { F16 }
-import ./busts { rule_on_busts }
 import ./samples { call, calls, spot_of }
 import ./window { Window }
 
 fn fix(spots: [Spot]) -> List<Spot> {
-  corrected(spots, rule_on_busts(spots, Window { hertz: 100, seconds: 60 }, 2, calls([])))
+  settings = Settings { window: Window { hertz: 100, seconds: 60 }, ratio: 2, known: calls([]) }
+  corrected(spots, rule_on_busts(spots, settings))
 }
 
 fn spots_of(texts: Str) -> List<Spot> { texts.words().map(text => spot_of(text, 7000, 600)) }

@@ -2,7 +2,7 @@
 import cli
 import io
 import system
-import ./busts { Ratio, Ruling, find_busts, rule_on_busts }
+import ./busts { Ratio, Ruling, Settings, find_busts, rule_on_busts }
 import ./corrections { corrected, is_corrected }
 import ./inputs { read_known, read_spots, read_text_spots }
 import ./output { save_spots, was_seen_replaceable, was_seen_to_differ }
@@ -16,20 +16,17 @@ import ./window { Window }
 data Options { command: Command }
 
 type Command =
-  | find(file: cli.FileOrDash, Find)         // print the suspected busts in a spot file
-  | fix(file: cli.FileOrDash, Find, Output)  // write a spot file with its busts corrected
-  | pack(lines: cli.FileOrDash, Output)      // make a spot file from lines of text
-  | list(file: cli.FileOrDash)               // print a spot file as lines of text
+  | find(file: cli.FileOrDash, SearchOptions)         // print the suspected busts in a spot file
+  | fix(file: cli.FileOrDash, SearchOptions, Output)  // write a spot file with its busts corrected
+  | pack(lines: cli.FileOrDash, Output)               // make a spot file from lines of text
+  | list(file: cli.FileOrDash)                        // print a spot file as lines of text
 
-data Find {
+data SearchOptions {
   hertz: u64 = 500,             // how far to look above and below a spot's frequency
   time: Duration = 10m,         // how far to look before and after it, such as 90s or 2h
   ratio: Ratio = 5,             // how many times as often the other call has to be heard
   known: List<cli.FileOrDash>,  // real calls, one to a line: never flagged, suggested first
 }
-
-// Spots are a whole number of seconds apart, so dropping a fraction changes nothing.
-fn Find.window(self) -> Window { Window { hertz: @hertz, seconds: @time.seconds() } }
 
 data Output {
   out: cli.File,  // the spot file to write
@@ -37,7 +34,7 @@ data Output {
 
 Options is cli.Cli { command as "COMMAND" }
 
-Find is cli.Cli {
+SearchOptions is cli.Cli {
   hertz as "-f --hertz", time as "-t --time", ratio as "-r --ratio", known as "-k --known LIST"
 }
 
@@ -72,26 +69,39 @@ fn pack(text: cli.FileOrDash, out: cli.File) {
   save_spots(out.path(), spots)
 }
 
-fn find(file: cli.FileOrDash, options: Find) {
-  // All of the file's spots are searched, with the operator's settings, and every bust is printed.
-  claim before find_busts(searched, within, times, spared) {
-    (last read_spots(file) returned all and searched == all)
-      and (last read_known(lists) returned calls
-        and identical(lists, options.known)
-        and identical(spared, calls))
-      and within.hertz == options.hertz
-      and within.seconds == options.time.seconds()
-      and times == options.ratio
-  }
+fn read_settings(options: SearchOptions) -> Settings {
+  // Spots are a whole number of seconds apart, so dropping a fraction changes nothing.
+  window = Window { hertz: options.hertz, seconds: options.time.seconds() }
+  Settings { window, ratio: options.ratio, known: read_known(options.known) }
+}
 
+// Whether these are all of the file's spots, and the settings that the options give.
+spec fn is_as_asked(
+  spots: [Spot],
+  settings: Settings,
+  file: cli.FileOrDash,
+  options: SearchOptions,
+) -> Bool {
+  (last read_spots(file) returned all and spots == all)
+    and (last read_known(lists) returned calls
+      and identical(lists, options.known)
+      and identical(settings.known, calls))
+    and settings.window.hertz == options.hertz
+    and settings.window.seconds == options.time.seconds()
+    and settings.ratio == options.ratio
+}
+
+fn find(file: cli.FileOrDash, options: SearchOptions) {
+  // All of the file's spots are searched, with the operator's settings, and every bust is printed.
+  claim before find_busts(searched, used) { is_as_asked(searched, used, file, options) }
   claim if succeeds {
-    any find_busts(_, _, _, _) returned all { io.printed() == bust_table(all).bytes }
+    any find_busts(_, _) returned all { io.printed() == bust_table(all).bytes }
   }
 
   inputs.check_stdin(file, options.known)
-  known = read_known(options.known)
+  settings = read_settings(options)
   spots = read_spots(file)
-  busts = find_busts(spots, options.window(), options.ratio, known)
+  busts = find_busts(spots, settings)
   io.with_stdout(add => add(bust_table(busts)))
   io.print_error(bust_summary(busts.size, spots.size))
 }
@@ -102,17 +112,9 @@ fn print_rulings(rulings: [Ruling]) {
   io.with_stdout(add => add(ruling_table(rulings)))
 }
 
-fn fix(file: cli.FileOrDash, options: Find, out: cli.File) {
+fn fix(file: cli.FileOrDash, options: SearchOptions, out: cli.File) {
   // It searches what `find` would, with the same settings.
-  claim before rule_on_busts(searched, within, times, spared) {
-    (last read_spots(file) returned all and searched == all)
-      and (last read_known(lists) returned calls
-        and identical(lists, options.known)
-        and identical(spared, calls))
-      and within.hertz == options.hertz
-      and within.seconds == options.time.seconds()
-      and times == options.ratio
-  }
+  claim before rule_on_busts(searched, used) { is_as_asked(searched, used, file, options) }
 
   // It writes just the output, which is none of its inputs.
   claim before io.save_or_print(path, _) {
@@ -125,7 +127,7 @@ fn fix(file: cli.FileOrDash, options: Find, out: cli.File) {
   claim rule_on_busts.calls.size <= 1
   claim never uses io.save_or_print except [save_spots]
   claim before save_spots(_, after) {
-    last rule_on_busts(searched, _, _, _) returned all and is_corrected(after, searched, all)
+    last rule_on_busts(searched, _) returned all and is_corrected(after, searched, all)
   }
 
   claim before print_rulings(shown) {
@@ -136,11 +138,11 @@ fn fix(file: cli.FileOrDash, options: Find, out: cli.File) {
 
   output.check(out.path(), [file] + options.known, will_print: true)
   inputs.check_stdin(file, options.known)
-  known = read_known(options.known)
+  settings = read_settings(options)
   spots = read_spots(file)
   if spots.is_empty() { fail inputs.Unusable.no_spots }
 
-  rulings = rule_on_busts(spots, options.window(), options.ratio, known)
+  rulings = rule_on_busts(spots, settings)
   save_spots(out.path(), corrected(spots, rulings))
   print_rulings(rulings)
   fixed_count = rulings.count(ruling => ruling.action is :fixed)
