@@ -67,10 +67,10 @@ pub fn rule_on_busts(spots: [Spot], settings: Settings) -> List<Ruling> {
 
   search = Search(spots, settings)
   busts = search.busts_in_order()
-  neighbours = search.neighbours_for(busts)
+  rivals_of = search.rivals_by_call(busts)
   flagged = search.flagged_tracks(busts)
   rulings =
-    parallel.map(busts, bust => Ruling { bust, action: search.action(bust, neighbours, flagged) })
+    parallel.map(busts, bust => Ruling { bust, action: search.action(bust, rivals_of, flagged) })
   proof fixed_spots_have_a_witness(search, busts, rulings)
   rulings
 }
@@ -90,12 +90,12 @@ pub proof fn a_list_only_favours_its_own_calls(spots: List<Spot>, settings: Sett
   }
 }
 
-// A station that's one edit from some call. No window holds more than `limit` of its spots, which
-// rules out most of a busy call's neighbours without a count.
-data Neighbour { id: Size, limit: Size }
+// No window holds more than `limit` of the station's spots, which rules out most of a busy call's
+// rivals without a count.
+data Rival { id: Size, limit: Size }
 
 // Looks up each flagged or suggested call just once, since a busy one may be in most of the busts.
-fn Search.neighbours_for(self, busts: [Bust]) -> Map<Call, List<Neighbour>> {
+fn Search.rivals_by_call(self, busts: [Bust]) -> Map<Call, List<Rival>> {
   claim every bust in busts {
     @covers(result, bust.spot.call) and @covers(result, bust.likely_call)
   }
@@ -108,16 +108,16 @@ fn Search.neighbours_for(self, busts: [Bust]) -> Map<Call, List<Neighbour>> {
   }
 
   prove every bust in busts { calls.has(bust.spot.call) and calls.has(bust.likely_call) }
-  var neighbours = Map<Call, List<Neighbour>>()
+  var rivals_of = Map<Call, List<Rival>>()
   for call in calls {
     invariant every done in calls {
-      if not _rest.has(done) { @covers(neighbours, done) }
+      if not _rest.has(done) { @covers(rivals_of, done) }
     }
 
-    neighbours[call] = @neighbours_of(call, limits)
+    rivals_of[call] = @rivals_with_limits(call, limits)
   }
 
-  neighbours
+  rivals_of
 }
 
 fn Search.limit_of(self, station: Station, bust_count: Size) -> Size {
@@ -133,12 +133,12 @@ fn Search.limit_of(self, station: Station, bust_count: Size) -> Size {
   if spot_count > 2 * bust_count { spot_count } else { station.track.count_limit(@settings.window) }
 }
 
-fn Search.neighbours_of(self, call: Call, limits: [Size]) -> List<Neighbour> {
+fn Search.rivals_with_limits(self, call: Call, limits: [Size]) -> List<Rival> {
   proved require limits.size == @stations.size
   proved require every id, station in @stations { @is_limit(limits[id], station.call) }
-  claim @are_neighbours(result, call)
+  claim @are_rivals(result, call)
 
-  @rivals_of(call).map(id => Neighbour { id, limit: limits[id] })
+  @rival_ids(call).map(id => Rival { id, limit: limits[id] })
 }
 
 // Returns the flagged spots of each call that has any.
@@ -158,46 +158,50 @@ fn Search.flagged_tracks(self, busts: [Bust]) -> Map<Call, Track> {
 fn Search.action(
   self,
   bust: Bust,
-  neighbours: Map<Call, List<Neighbour>>,
+  rivals_of: Map<Call, List<Rival>>,
   flagged: Map<Call, Track>,
 ) -> Action {
   proved require is_justified(bust, @spots, @settings)
-  proved require @covers(neighbours, bust.spot.call) and @covers(neighbours, bust.likely_call)
+  proved require @covers(rivals_of, bust.spot.call) and @covers(rivals_of, bust.likely_call)
   proved require @are_flagged(flagged)
   claim result == action_due(bust, @spots, @settings)
 
-  if @any_ties(neighbours[bust.spot.call], bust) { return :tie }
+  if @any_ties(rivals_of[bust.spot.call], bust) { return :tie }
   if @settings.known.has(bust.likely_call) { return :fixed }
-  if @any_outnumbers(neighbours[bust.likely_call], bust) { return :chain }
+  if @any_outnumbers(rivals_of[bust.likely_call], bust) { return :chain }
   if @is_all_flagged(flagged, bust) { return :chain }
   :fixed
 }
 
-fn Search.any_ties(self, others: [Neighbour], bust: Bust) -> Bool {
+fn Search.any_ties(self, rivals: [Rival], bust: Bust) -> Bool {
   proved require is_justified(bust, @spots, @settings)
-  proved require @are_neighbours(others, bust.spot.call)
+  proved require @are_rivals(rivals, bust.spot.call)
   claim result == is_tie(bust, @spots, @settings)
 
-  proof only_neighbours_are_heard_enough(self, others, bust.spot.call, bust.spot)
+  proof only_rivals_are_heard_enough(self, rivals, bust.spot.call, bust.spot)
   prove bust.likely_heard > 0
   is_known = @settings.known.has(bust.likely_call)
-  others.any(
-    other => other.limit >= bust.likely_heard
-      and @stations[other.id].call != bust.likely_call
-      and (not is_known or @settings.known.has(@stations[other.id].call))
-      and @heard_around(other.id, bust.spot) == bust.likely_heard
+  rivals.any(
+    rival => rival.limit >= bust.likely_heard
+      and @stations[rival.id].call != bust.likely_call
+      and (not is_known or @settings.known.has(@stations[rival.id].call))
+      and @count_around(@stations[rival.id], bust.spot) == bust.likely_heard
   )
 }
 
-fn Search.any_outnumbers(self, others: [Neighbour], bust: Bust) -> Bool {
+fn Search.any_outnumbers(self, rivals: [Rival], bust: Bust) -> Bool {
   proved require is_justified(bust, @spots, @settings)
-  proved require @are_neighbours(others, bust.likely_call)
+  proved require @are_rivals(rivals, bust.likely_call)
   claim result == is_outnumbered(bust, @spots, @settings)
 
-  proof only_neighbours_are_heard_enough(self, others, bust.likely_call, bust.spot)
-  others.any(
-    other => outnumbers(other.limit, bust.likely_heard, @settings.ratio)
-      and outnumbers(@heard_around(other.id, bust.spot), bust.likely_heard, @settings.ratio)
+  proof only_rivals_are_heard_enough(self, rivals, bust.likely_call, bust.spot)
+  rivals.any(
+    rival => outnumbers(rival.limit, bust.likely_heard, @settings.ratio)
+      and outnumbers(
+        @count_around(@stations[rival.id], bust.spot),
+        bust.likely_heard,
+        @settings.ratio,
+      )
   )
 }
 

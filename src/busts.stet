@@ -1,11 +1,14 @@
 // Decides which spots were probably misheard.
+//
+// A station is a call with all of its spots. A call's rivals are the stations that are one edit
+// from it, and a rival qualifies for a spot if it was heard often enough in the window around it.
 part actions, busts_proof
 
 import parallel
 import ./callsign { Call, one_edit_apart }
 import ./similar { SimilarCalls }
 import ./spot { Spot }
-import ./window { Track, Window, counts_around }
+import ./window { Track, Window }
 
 // How many times as often a call has to be heard. At 1, two calls that were heard equally often
 // would each be flagged in favour of the other.
@@ -146,30 +149,30 @@ type Search {
   spots: ProofOnly<List<Spot>>,
   settings: Settings,
   stations: List<Station>,
-  rivals: SimilarCalls,  // The stations that were heard often enough to be suggested.
+  index: SimilarCalls,  // The stations that were heard often enough to be suggested.
 }
   claim every station in @stations { station.is_from(@spots) }
   claim every spot in @spots {
     any station in @stations { station.call == spot.call }
   }
   claim every spot: Spot { copies_in(@stations, spot) == @spots.count_of(spot) }
-  claim @rivals.ids_are_below(@stations.size)
+  claim @index.ids_are_below(@stations.size)
   claim every id, station in @stations {
-    if station.track.spots.size * 100 >= @settings.ratio.units { @rivals.has(station.call, id) }
+    if station.track.spots.size * 100 >= @settings.ratio.units { @index.has(station.call, id) }
   }
 
 fn Search.new(spots: [Spot], settings: Settings) -> Search {
   claim result.spots == spots and identical(result.settings, settings)
 
   stations = stations_in(spots)
-  var rivals = SimilarCalls()
+  var index = SimilarCalls()
   for id, station in stations {
-    invariant rivals.ids_are_below(id)
+    invariant index.ids_are_below(id)
 
-    if outnumbers(station.track.spots.size, 1, settings.ratio) { rivals.add(station.call, id) }
+    if outnumbers(station.track.spots.size, 1, settings.ratio) { index.add(station.call, id) }
   }
 
-  Search { spots: proof_only(spots), settings, stations, rivals }
+  Search { spots: proof_only(spots), settings, stations, index }
 }
 
 fn Search.busts_in_order(self) -> List<Bust> {
@@ -204,31 +207,31 @@ fn Search.busts_of(self, station: Station) -> List<Bust> {
 fn Search.verdicts(self, station: Station) -> List<Bust?> {
   proved require station.is_from(@spots)
   claim @are_justified(result, station.track)
-  claim every other in @spots { @allow_for(result, station.track, other.call) }
+  claim every other in @spots { @is_tried_everywhere(result, station.track, other.call) }
 
-  own_counts = @count_around(station, station.track)
+  own_counts = @count_around_each(station, station.track)
   var best = List.filled<Bust?>(own_counts.size, none)
-  ids = @rivals_of(station.call)
+  ids = @rival_ids(station.call)
   everywhere = station.positions()
   contested =
     @contested_spots(station, own_counts, ids.filter(id => @stations[id].is_rare_beside(station)))
   for done, id in ids {
     invariant @are_justified(best, station.track)
     invariant every tried, rival in @stations {
-      if ids[..done].has(tried) { @allow_for(best, station.track, rival.call) }
+      if ids[..done].has(tried) { @is_tried_everywhere(best, station.track, rival.call) }
     }
 
     rival = @stations[id]
     if rival.is_rare_beside(station) {
-      counts = contested.map(at => @heard_around(id, station.track.spots[at]))
+      counts = contested.map(at => @count_around(@stations[id], station.track.spots[at]))
       @try_rival(edit best, station, own_counts, rival.call, contested, counts)
     } else {
-      counts = @count_around(rival, station.track)
+      counts = @count_around_each(rival, station.track)
       @try_rival(edit best, station, own_counts, rival.call, everywhere, counts)
     }
   }
 
-  prove every id, rival in @stations { @allow_for(best, station.track, rival.call) } by {
+  prove every id, rival in @stations { @is_tried_everywhere(best, station.track, rival.call) } by {
     prove every spot in station.track.spots {
       if qualifies(rival.call, spot, @spots, @settings) { ids.has(id) }
     } by {
@@ -239,8 +242,8 @@ fn Search.verdicts(self, station: Station) -> List<Bust?> {
   best
 }
 
-// Returns the ids of the stations that are one edit from the call, and might be suggested.
-fn Search.rivals_of(self, call: Call) -> List<Size> {
+// Returns the call's rivals, apart from those with too few spots ever to be suggested.
+fn Search.rival_ids(self, call: Call) -> List<Size> {
   claim every id in result {
     id < @stations.size
       and @stations[id].call != call
@@ -248,13 +251,13 @@ fn Search.rivals_of(self, call: Call) -> List<Size> {
   }
 
   claim every id, station in @stations {
-    if @rivals.has(station.call, id)
+    if @index.has(station.call, id)
         and one_edit_apart(station.call.characters(), call.characters()) {
       result.has(id)
     }
   }
 
-  @rivals.candidates(call).filter(id => @stations[id].call.is_one_edit_from(call))
+  @index.candidates(call).filter(id => @stations[id].call.is_one_edit_from(call))
 }
 
 // Returns the positions in the station's track where these rivals, taken together, outnumber it.
@@ -270,7 +273,7 @@ fn Search.contested_spots(self, station: Station, own_counts: [Size], ids: [Size
 
   if ids.is_empty() { return [] }
   pool = Track(ids.flat_map(id => @stations[id].track.spots))
-  pooled = counts_around(pool, station.track, @settings.window)
+  pooled = pool.count_around_each(station.track, @settings.window)
   prove every id in ids {
     every at, centre in station.track.spots {
       if qualifies(@stations[id].call, centre, @spots, @settings) {
@@ -307,19 +310,23 @@ fn Search.try_rival(
 
   proved require @only_qualifies_at(rival, station.track, positions)
   proved require @are_justified(best, station.track)
-  claim @are_justified(best, station.track) and @allow_for(best, station.track, rival)
+  claim @are_justified(best, station.track) and @is_tried_everywhere(best, station.track, rival)
   claim every call: Call {
-    if @allow_for(old best, station.track, call) { @allow_for(best, station.track, call) }
+    if @is_tried_everywhere(old best, station.track, call) {
+      @is_tried_everywhere(best, station.track, call)
+    }
   }
 
   for nth, at in positions {
     invariant @are_justified(best, station.track)
     invariant every done in positions[..nth] {
-      @allows_for(best[done], station.track.spots[done], rival)
+      @is_tried_at(best[done], station.track.spots[done], rival)
     }
 
     invariant every call: Call {
-      if @allow_for(old best, station.track, call) { @allow_for(best, station.track, call) }
+      if @is_tried_everywhere(old best, station.track, call) {
+        @is_tried_everywhere(best, station.track, call)
+      }
     }
 
     (heard, likely_heard) = (own_counts[at], counts[nth])
@@ -329,20 +336,21 @@ fn Search.try_rival(
   }
 }
 
-fn Search.heard_around(self, id: Size, centre: Spot) -> Size {
-  proved require id < @stations.size
-  claim result == times_heard(@spots, @stations[id].call, centre, @settings.window)
+// Counts how often the station was heard around the centre.
+fn Search.count_around(self, station: Station, centre: Spot) -> Size {
+  proved require station.is_from(@spots)
+  claim result == times_heard(@spots, station.call, centre, @settings.window)
 
-  proof track_has_every_hearing(@spots, @stations[id], centre, @settings.window)
-  @stations[id].track.count_around(centre, @settings.window)
+  proof track_has_every_hearing(@spots, station, centre, @settings.window)
+  station.track.count_around(centre, @settings.window)
 }
 
 // Counts how often the station was heard around each of the centres.
-fn Search.count_around(self, station: Station, centres: Track) -> List<Size> {
+fn Search.count_around_each(self, station: Station, centres: Track) -> List<Size> {
   proved require station.is_from(@spots)
   claim @are_counts(result, station.call, centres)
 
-  counts_around(station.track, centres, @settings.window)
+  station.track.count_around_each(centres, @settings.window)
 }
 
 // Of two suggestions for one spot, a known call wins, then the one that was heard more, and then

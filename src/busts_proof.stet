@@ -38,7 +38,7 @@ spec fn Search.are_justified(self, verdicts: [Bust?], track: Track) -> Bool {
 }
 
 // Whether the spot's verdict is a bust that's as good as this call, if the call qualifies.
-spec fn Search.allows_for(self, verdict: Bust?, spot: Spot, call: Call) -> Bool {
+spec fn Search.is_tried_at(self, verdict: Bust?, spot: Spot, call: Call) -> Bool {
   if qualifies(call, spot, @spots, @settings) {
     verdict is some(bust)
       and bust.is_as_good_as(
@@ -49,9 +49,9 @@ spec fn Search.allows_for(self, verdict: Bust?, spot: Spot, call: Call) -> Bool 
   }
 }
 
-spec fn Search.allow_for(self, verdicts: [Bust?], track: Track, call: Call) -> Bool {
+spec fn Search.is_tried_everywhere(self, verdicts: [Bust?], track: Track, call: Call) -> Bool {
   verdicts.size == track.spots.size
-    and every at, spot in track.spots { @allows_for(verdicts[at], spot, call) }
+    and every at, spot in track.spots { @is_tried_at(verdicts[at], spot, call) }
 }
 
 spec fn Search.are_counts(self, counts: [Size], call: Call, centres: Track) -> Bool {
@@ -71,23 +71,23 @@ spec fn Search.is_limit(self, limit: Int, call: Call) -> Bool {
 }
 
 // Whether these are all one edit from the call, and include every such station that's indexed.
-spec fn Search.are_neighbours(self, others: [Neighbour], call: Call) -> Bool {
+spec fn Search.are_rivals(self, rivals: [Rival], call: Call) -> Bool {
   opaque
-  (every other in others {
-    other.id < @stations.size
-      and one_edit_apart(@stations[other.id].call.characters(), call.characters())
-      and @is_limit(other.limit, @stations[other.id].call)
+  (every rival in rivals {
+    rival.id < @stations.size
+      and one_edit_apart(@stations[rival.id].call.characters(), call.characters())
+      and @is_limit(rival.limit, @stations[rival.id].call)
   })
     and every id, station in @stations {
-      if @rivals.has(station.call, id)
+      if @index.has(station.call, id)
           and one_edit_apart(station.call.characters(), call.characters()) {
-        any other in others { other.id == id }
+        any rival in rivals { rival.id == id }
       }
     }
 }
 
-spec fn Search.covers(self, neighbours: Map<Call, List<Neighbour>>, call: Call) -> Bool {
-  neighbours.get(call) is some(others) and @are_neighbours(others, call)
+spec fn Search.covers(self, rivals_of: Map<Call, List<Rival>>, call: Call) -> Bool {
+  rivals_of.get(call) is some(rivals) and @are_rivals(rivals, call)
 }
 
 spec fn Search.flagged_spots(self) -> [Spot] {
@@ -181,34 +181,29 @@ proof fn all_suspect_if_counts_agree(search: Search, bust: Bust) {
       == bust.likely_heard)
 }
 
-// A call that's one edit away, but isn't among the neighbours, can't outnumber even one spot.
-proof fn only_neighbours_are_heard_enough(
-  search: Search,
-  others: [Neighbour],
-  call: Call,
-  centre: Spot,
-) {
-  require search.are_neighbours(others, call)
+// A call that's one edit away, but isn't among these rivals, can't outnumber even one spot.
+proof fn only_rivals_are_heard_enough(search: Search, rivals: [Rival], call: Call, centre: Spot) {
+  require search.are_rivals(rivals, call)
   claim every spot in search.spots {
     if one_edit_apart(spot.call.characters(), call.characters())
         and times_heard(search.spots, spot.call, centre, search.settings.window) * 100
           >= search.settings.ratio.units {
-      any other in others {
-        other.id < search.stations.size and search.stations[other.id].call == spot.call
+      any rival in rivals {
+        rival.id < search.stations.size and search.stations[rival.id].call == spot.call
       }
     }
   }
 
-  // Each neighbour that was heard is some spot's call.
-  claim every other in others {
-    if other.id < search.stations.size
+  // Each rival that was heard is some spot's call.
+  claim every rival in rivals {
+    if rival.id < search.stations.size
         and times_heard(
           search.spots,
-          search.stations[other.id].call,
+          search.stations[rival.id].call,
           centre,
           search.settings.window,
         ) > 0 {
-      any spot in search.spots { spot.call == search.stations[other.id].call }
+      any spot in search.spots { spot.call == search.stations[rival.id].call }
     }
   }
 
@@ -271,7 +266,7 @@ proof fn only_indexed_calls_qualify(search: Search, spot: Spot, id: Size) {
 
   spec rival = search.stations[id]
   claim if qualifies(rival.call, spot, search.spots, search.settings) {
-    search.rivals.has(rival.call, id)
+    search.index.has(rival.call, id)
   }
 
   track_has_every_hearing(search.spots, rival, spot, search.settings.window)

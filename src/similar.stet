@@ -64,7 +64,7 @@ pub fn SimilarCalls.candidates(self, call: Call) -> List<Size> {
       }
     }
   } by {
-    neighbours_share_a_key(other, call)
+    rivals_share_a_key(other, call)
   }
 
   claim every limit: Size {
@@ -108,7 +108,7 @@ fn key_at(call: Call, dropped: Size) -> Key {
   key
 }
 
-proof fn neighbours_share_a_key(a: Call, b: Call) {
+proof fn rivals_share_a_key(a: Call, b: Call) {
   claim if one_edit_apart(a.characters(), b.characters()) {
     any i in 0..a.characters().size + 1 {
       any j in 0..b.characters().size + 1 { key_at(a, i) == key_at(b, j) }

@@ -30,40 +30,40 @@ pub fn Track.new(take spots: List<Spot>) -> Track {
   Track { spots, frequencies }
 }
 
-// Counts each centre's neighbours one by one. This says what `counts_around` has to return.
-pub fn plain_counts_around(track: Track, centres: Track, window: Window) -> List<Size> {
+// Counts each centre's neighbours one by one. This says what `count_around_each` has to return.
+pub fn Track.plain_count_around_each(self, centres: Track, window: Window) -> List<Size> {
   var counts = List<Size>()
   for centre in centres.spots {
-    counts.push(track.spots.count(spot => window.holds(centre, spot)))
+    counts.push(@spots.count(spot => window.holds(centre, spot)))
   }
 
   counts
 }
 
 // For each of the centres, counts the track's spots that are in the window around it.
-pub fn counts_around(track: Track, centres: Track, window: Window) -> List<Size> {
-  claim same as plain_counts_around
-  claim result == centres.spots.map(centre => track.spots.count(spot => window.holds(centre, spot)))
+pub fn Track.count_around_each(self, centres: Track, window: Window) -> List<Size> {
+  claim same as Track.plain_count_around_each
+  claim result == centres.spots.map(centre => @spots.count(spot => window.holds(centre, spot)))
 
   // The spots from first up to end are those in the time window. Both only move forward.
   var counts = List<Size>(), first: Size = 0, end: Size = 0
   for at, centre in centres.spots {
     // Each pass adds the count that the plain loop's pass does.
-    invariant counts == plain_counts_around.after(at).counts
+    invariant counts == Track.plain_count_around_each.after(at).counts
 
     // The edges are where the previous centre left them.
     invariant at > 0 or first == end == 0
     invariant if at > 0 {
-      track.splits_at(first, centres.spots[at - 1].time - window.seconds)
+      @splits_at(first, centres.spots[at - 1].time - window.seconds)
     }
 
     invariant if at > 0 {
-      track.splits_at(end, centres.spots[at - 1].time + window.seconds + 1)
+      @splits_at(end, centres.spots[at - 1].time + window.seconds + 1)
     }
 
-    first = track.slide(first, Int(centre.time) - window.seconds)
-    end = track.slide(end, Int(centre.time) + window.seconds + 1)
-    counts.push(track.count_in_band(first, end, centre, window))
+    first = @slide(first, Int(centre.time) - window.seconds)
+    end = @slide(end, Int(centre.time) + window.seconds + 1)
+    counts.push(@count_in_band(first, end, centre, window))
   }
 
   counts
@@ -83,7 +83,7 @@ pub fn Track.count_around(self, centre: Spot, window: Window) -> Size {
 pub fn Track.count_limit(self, window: Window) -> Size {
   claim every centre: Spot { @spots.count(spot => window.holds(centre, spot)) <= result }
 
-  counts_around(self, self, window.doubled()).max() else 0
+  @count_around_each(self, window.doubled()).max() else 0
 }
 
 // It needn't grow past the furthest that two spots can be apart.

@@ -9,19 +9,20 @@ test "the window's edges and corners are inside it" {
   centre = track_of([(7000, 600)])
   inside = track_of([(6900, 540), (7100, 540), (6900, 660), (7100, 660), (7000, 600)])
   outside = track_of([(6899, 600), (7101, 600), (7000, 539), (7000, 661)])
-  expect counts_around(inside, centre, window) == [5]
-  expect counts_around(outside, centre, window) == [0]
+  expect inside.count_around_each(centre, window) == [5]
+  expect outside.count_around_each(centre, window) == [0]
 }
 
 test "counts come in order of time, and each spot counts itself and its duplicates" {
   track = track_of([(7000, 900), (7000, 0), (7000, 10), (7000, 10), (9000, 5)])
-  expect counts_around(track, track, Window { hertz: 0, seconds: 10 }) == [3, 1, 3, 3, 1]
+  expect track.count_around_each(track, Window { hertz: 0, seconds: 10 }) == [3, 1, 3, 3, 1]
 }
 
 test "a window may run past the lowest and highest frequencies and times" {
   track = track_of([(0, 0), (u64.max_value(), u32.max_value())])
-  expect counts_around(track, track, Window { hertz: 5, seconds: 5 }) == [1, 1]
-  expect counts_around(track, track, Window { hertz: u64.max_value(), seconds: 1 << 40 }) == [2, 2]
+  expect track.count_around_each(track, Window { hertz: 5, seconds: 5 }) == [1, 1]
+  expect track.count_around_each(track, Window { hertz: u64.max_value(), seconds: 1 << 40 })
+    == [2, 2]
 }
 
 test "a count's limit allows for opposite corners, but not for spots that are further apart" {
@@ -39,9 +40,9 @@ test "sliding agrees with counting one by one" (
   track = track_of(heard.map(((f, t)) => (u64(f), u32(t))))
   centres = track_of(around.map(((f, t)) => (u64(f), u32(t))))
   window = Window { hertz, seconds }
-  expect counts_around(track, centres, window) == plain_counts_around(track, centres, window)
+  expect track.count_around_each(centres, window) == track.plain_count_around_each(centres, window)
   expect centres.spots.map(centre => track.count_around(centre, window))
-    == plain_counts_around(track, centres, window)
-  expect plain_counts_around(track, centres, window)
+    == track.plain_count_around_each(centres, window)
+  expect track.plain_count_around_each(centres, window)
     .all(count => count <= track.count_limit(window))
 }
