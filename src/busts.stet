@@ -2,7 +2,7 @@
 //
 // A station is a call with all of its spots. A call's rivals are the stations that are one edit
 // from it, and a rival qualifies for a spot if it was heard often enough in the window around it.
-part actions, busts_proof
+part actions, busts_proof, rare_rivals
 
 import parallel
 import ./callsign { Call, one_edit_apart }
@@ -120,13 +120,6 @@ spec fn Station.is_from(self, spots: [Spot]) -> Bool {
   is_permutation(@track.spots, spots.filter(spot => spot.call == @call))
 }
 
-fn Station.positions(self) -> List<Size> { List.filled_by(@track.spots.size, at => Size(at)) }
-
-// Whether this one has so few spots that copying them costs less than a count around the other's.
-fn Station.is_rare_beside(self, other: Station) -> Bool {
-  @track.spots.size <= other.track.spots.size / 8
-}
-
 fn stations_in(spots: [Spot]) -> List<Station> {
   claim every station in result { station.is_from(spots) }
   claim every spot in spots {
@@ -212,25 +205,10 @@ fn Search.verdicts(self, station: Station) -> List<Bust?> {
   own_counts = @count_around_each(station, station.track)
   var best = List.filled<Bust?>(own_counts.size, none)
   ids = @rival_ids(station.call)
-  everywhere = station.positions()
-  contested =
-    @contested_spots(station, own_counts, ids.filter(id => @stations[id].is_rare_beside(station)))
-  for done, id in ids {
-    invariant @are_justified(best, station.track)
-    invariant every tried, rival in @stations {
-      if ids[..done].has(tried) { @is_tried_everywhere(best, station.track, rival.call) }
-    }
-
-    rival = @stations[id]
-    if rival.is_rare_beside(station) {
-      counts = contested.map(at => @count_around(@stations[id], station.track.spots[at]))
-      @try_rival(edit best, station, own_counts, rival.call, contested, counts)
-    } else {
-      counts = @count_around_each(rival, station.track)
-      @try_rival(edit best, station, own_counts, rival.call, everywhere, counts)
-    }
-  }
-
+  common = ids.filter(id => not @stations[id].is_rare_beside(station))
+  rare = ids.filter(id => @stations[id].is_rare_beside(station))
+  @try_common_rivals(edit best, station, own_counts, common)
+  @try_rare_rivals(edit best, station, own_counts, rare)
   prove every id, rival in @stations { @is_tried_everywhere(best, station.track, rival.call) } by {
     prove every spot in station.track.spots {
       if qualifies(rival.call, spot, @spots, @settings) { ids.has(id) }
@@ -244,12 +222,7 @@ fn Search.verdicts(self, station: Station) -> List<Bust?> {
 
 // Returns the call's rivals, apart from those with too few spots ever to be suggested.
 fn Search.rival_ids(self, call: Call) -> List<Size> {
-  claim every id in result {
-    id < @stations.size
-      and @stations[id].call != call
-      and one_edit_apart(@stations[id].call.characters(), call.characters())
-  }
-
+  claim @are_rival_ids(result, call)
   claim every id, station in @stations {
     if @index.has(station.call, id)
         and one_edit_apart(station.call.characters(), call.characters()) {
@@ -260,80 +233,51 @@ fn Search.rival_ids(self, call: Call) -> List<Size> {
   @index.candidates(call).filter(id => @stations[id].call.is_one_edit_from(call))
 }
 
-// Returns the positions in the station's track where these rivals, taken together, outnumber it.
-// None of them can qualify anywhere else. A busy call may have hundreds of rare rivals, but
-// whatever the window, they can only contest a few of its spots for each of their own.
-fn Search.contested_spots(self, station: Station, own_counts: [Size], ids: [Size]) -> List<Size> {
-  proved require station.is_from(@spots) and @are_counts(own_counts, station.call, station.track)
-  proved require every id in ids { id < @stations.size }
-  claim every at in result { at < station.track.spots.size }
-  claim every id in ids {
-    @only_qualifies_at(@stations[id].call, station.track, result)
-  }
-
-  if ids.is_empty() { return [] }
-  pool = Track(ids.flat_map(id => @stations[id].track.spots))
-  pooled = pool.count_around_each(station.track, @settings.window)
-  prove every id in ids {
-    every at, centre in station.track.spots {
-      if qualifies(@stations[id].call, centre, @spots, @settings) {
-        pooled[at] * 100 >= own_counts[at] * @settings.ratio.units
-      }
-    }
-  } by {
-    pool_has_every_hearing(self, ids, id, centre)
-    prove times_heard(@spots, @stations[id].call, centre, @settings.window) <= pooled[at]
-  }
-
-  station.positions().filter(at => outnumbers(pooled[at], own_counts[at], @settings.ratio))
-}
-
-// Suggests the rival wherever it qualifies and is the best so far. `counts` has how often it was
-// heard around the spot at each of these positions in the station's track.
-fn Search.try_rival(
+// Tries each of these rivals at each of the station's spots.
+fn Search.try_common_rivals(
   self,
   edit best: [Bust?],
   station: Station,
   own_counts: [Size],
-  rival: Call,
-  positions: [Size],
-  counts: [Size],
+  ids: [Size],
 ) {
-  proved require station.is_from(@spots)
-  proved require rival != station.call
-    and one_edit_apart(rival.characters(), station.call.characters())
-  proved require @are_counts(own_counts, station.call, station.track)
-  proved require counts.size == positions.size and every nth, at in positions {
-    at < station.track.spots.size
-      and counts[nth] == times_heard(@spots, rival, station.track.spots[at], @settings.window)
-  }
+  proved require station.is_from(@spots) and @are_counts(own_counts, station.call, station.track)
+  proved require @are_rival_ids(ids, station.call) and @are_justified(best, station.track)
+  claim @is_progress(old best, best, station.track) and @are_tried(best, station.track, ids)
 
-  proved require @only_qualifies_at(rival, station.track, positions)
-  proved require @are_justified(best, station.track)
-  claim @are_justified(best, station.track) and @is_tried_everywhere(best, station.track, rival)
-  claim every call: Call {
-    if @is_tried_everywhere(old best, station.track, call) {
-      @is_tried_everywhere(best, station.track, call)
-    }
-  }
+  for done, id in ids {
+    invariant @is_progress(old best, best, station.track)
+    invariant @are_tried(best, station.track, ids[..done])
 
-  for nth, at in positions {
-    invariant @are_justified(best, station.track)
-    invariant every done in positions[..nth] {
-      @is_tried_at(best[done], station.track.spots[done], rival)
-    }
-
-    invariant every call: Call {
-      if @is_tried_everywhere(old best, station.track, call) {
-        @is_tried_everywhere(best, station.track, call)
+    rival = @stations[id]
+    counts = @count_around_each(rival, station.track)
+    spec before = best
+    for at, spot in station.track.spots {
+      invariant @is_progress(before, best, station.track)
+      invariant every earlier in 0..at {
+        @is_tried_at(best[earlier], station.track.spots[earlier], rival.call)
       }
-    }
 
-    (heard, likely_heard) = (own_counts[at], counts[nth])
-    if not outnumbers(likely_heard, heard, @settings.ratio) { continue }
-    bust = Bust { spot: station.track.spots[at], heard, likely_call: rival, likely_heard }
-    if bust.beats(best[at], @settings.known) { best[at] = bust }
+      @try_at(edit best[at], spot, own_counts[at], rival.call, counts[at])
+    }
   }
+}
+
+// Suggests the rival for the spot, if it qualifies and is the best so far.
+fn Search.try_at(self, edit best: Bust?, spot: Spot, heard: Size, rival: Call, rival_heard: Size) {
+  proved require @spots.has(spot)
+    and heard == times_heard(@spots, spot.call, spot, @settings.window)
+  proved require rival != spot.call and one_edit_apart(rival.characters(), spot.call.characters())
+  proved require rival_heard == times_heard(@spots, rival, spot, @settings.window)
+  proved require @is_verdict_on(best, spot)
+  claim @is_verdict_on(best, spot) and @is_tried_at(best, spot, rival)
+  claim every call: Call {
+    if @is_tried_at(old best, spot, call) { @is_tried_at(best, spot, call) }
+  }
+
+  if not outnumbers(rival_heard, heard, @settings.ratio) { return }
+  bust = Bust { spot, heard, likely_call: rival, likely_heard: rival_heard }
+  if bust.beats(best, @settings.known) { best = bust }
 }
 
 // Counts how often the station was heard around the centre.

@@ -28,13 +28,15 @@ spec fn copies_in(stations: [Station], spot: Spot) -> Int {
   stations.sum(station => station.track.spots.count_of(spot))
 }
 
-// Whether there's a verdict for each of the track's spots, and each bust among them is justified.
+// Whether the verdict is either no bust, or one for this spot that's justified.
+spec fn Search.is_verdict_on(self, verdict: Bust?, spot: Spot) -> Bool {
+  if verdict is some(bust) { bust.spot == spot and is_justified(bust, @spots, @settings) }
+}
+
+// Whether there's such a verdict for each of the track's spots.
 spec fn Search.are_justified(self, verdicts: [Bust?], track: Track) -> Bool {
-  verdicts.size == track.spots.size and every at, verdict in verdicts {
-    if verdict is some(bust) {
-      bust.spot == track.spots[at] and is_justified(bust, @spots, @settings)
-    }
-  }
+  verdicts.size == track.spots.size
+    and every at, verdict in verdicts { @is_verdict_on(verdict, track.spots[at]) }
 }
 
 // Whether the spot's verdict is a bust that's as good as this call, if the call qualifies.
@@ -52,6 +54,27 @@ spec fn Search.is_tried_at(self, verdict: Bust?, spot: Spot, call: Call) -> Bool
 spec fn Search.is_tried_everywhere(self, verdicts: [Bust?], track: Track, call: Call) -> Bool {
   verdicts.size == track.spots.size
     and every at, spot in track.spots { @is_tried_at(verdicts[at], spot, call) }
+}
+
+spec fn Search.are_tried(self, verdicts: [Bust?], track: Track, ids: [Size]) -> Bool {
+  every id, rival in @stations {
+    if ids.has(id) { @is_tried_everywhere(verdicts, track, rival.call) }
+  }
+}
+
+// Whether the new verdicts are justified, and no call that had been tried has to be tried again.
+spec fn Search.is_progress(self, before: [Bust?], after: [Bust?], track: Track) -> Bool {
+  @are_justified(after, track) and every call: Call {
+    if @is_tried_everywhere(before, track, call) { @is_tried_everywhere(after, track, call) }
+  }
+}
+
+spec fn Search.are_rival_ids(self, ids: [Size], call: Call) -> Bool {
+  every id in ids {
+    id < @stations.size
+      and @stations[id].call != call
+      and one_edit_apart(@stations[id].call.characters(), call.characters())
+  }
 }
 
 spec fn Search.are_counts(self, counts: [Size], call: Call, centres: Track) -> Bool {
