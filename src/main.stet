@@ -6,7 +6,7 @@ import ./busts { Ratio, Ruling, Settings, find_busts, rule_on_busts }
 import ./corrections { corrected, is_corrected }
 import ./inputs { read_known, read_spots, read_text_spots }
 import ./output { save_spots, was_seen_replaceable, was_seen_to_differ }
-import ./report { bust_summary, bust_table, ruling_table }
+import ./report { bust_summary, bust_table, ruling_summary, ruling_table }
 import ./spot { Spot }
 import ./spot_file
 import ./spot_text
@@ -145,8 +145,7 @@ fn fix(file: cli.FileOrDash, options: SearchOptions, out: cli.File) {
   rulings = rule_on_busts(spots, settings)
   save_spots(out.path(), corrected(spots, rulings))
   print_rulings(rulings)
-  fixed_count = rulings.count(ruling => ruling.action is :fixed)
-  io.print_error("fixed {fixed_count.with_commas()} of {bust_summary(rulings.size, spots.size)}")
+  io.print_error(ruling_summary(rulings, spots.size))
 }
 
 spec fn listing(spots: [Spot]) -> [u8] { spots.flat_map(spot => "{spot_text.line(spot)}\n".bytes) }

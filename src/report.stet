@@ -1,6 +1,6 @@
-// The tables of suspected busts that `find` and `fix` print, and their summary.
+// The tables of suspected busts that `find` and `fix` print, and their summaries.
 import unicode { Align }
-import ./busts { Bust, Ruling }
+import ./busts { Action, Bust, Ruling }
 import ./spot_text { half_text, time_text }
 
 table Column   | title: Str | align: Align {
@@ -11,9 +11,14 @@ table Column   | title: Str | align: Align {
   heard        | "HEARD"    | :right
   likely_call  | "LIKELY"   | :left
   likely_heard | "HEARD"    | :right
+  action       | "ACTION"   | :left
 }
 
-fn Column.cell(self, bust: Bust) -> Text {
+// Only `fix` has an action for its busts.
+data Row { bust: Bust, action: Action? = none }
+
+fn Column.cell(self, row: Row) -> Text {
+  bust = row.bust
   match self {
     :time => time_text(bust.spot.time)
     :hertz => "{bust.spot.hertz}"
@@ -22,30 +27,36 @@ fn Column.cell(self, bust: Bust) -> Text {
     :heard => "{bust.heard}"
     :likely_call => "{bust.likely_call}"
     :likely_heard => "{bust.likely_heard}"
+    :action => if row.action is some(action) { action.name } else { "" }
   }
 }
 
-fn titles() -> List<Text> { Column.all.map(column => Text(column.title)) }
+// Has a row for each item. Returns nothing, not even the titles, if there are none.
+fn table_of<T>(items: [T], columns: [Column], row_for: fn(T) -> Row) -> Text {
+  if items.is_empty() { return "" }
+  var cells: List<List<Text>> = [columns.map(column => Text(column.title))]
+  for item in items {
+    row = row_for(item)
+    cells.push(columns.map(column => column.cell(row)))
+  }
 
-fn cells(bust: Bust) -> List<Text> { Column.all.map(column => column.cell(bust)) }
-
-// Returns nothing, not even the titles, if there are no busts.
-pub fn bust_table(busts: [Bust]) -> Text {
-  if busts.is_empty() { return "" }
-  var rows: List<List<Text>> = [titles()]
-  for bust in busts { rows.push(cells(bust)) }
-  unicode.format_table(rows, Column.all.map(column => column.align))
+  unicode.format_table(cells, columns.map(column => column.align))
 }
 
-// The same table with one more column, which is aligned left since it's given no alignment.
+pub fn bust_table(busts: [Bust]) -> Text {
+  table_of(busts, Column.all.filter(column => column != :action), bust => Row { bust })
+}
+
 pub fn ruling_table(rulings: [Ruling]) -> Text {
-  if rulings.is_empty() { return "" }
-  var rows: List<List<Text>> = [titles() + ["ACTION"]]
-  for ruling in rulings { rows.push(cells(ruling.bust) + [Text(ruling.action.name)]) }
-  unicode.format_table(rows, Column.all.map(column => column.align))
+  table_of(rulings, Column.all, ruling => Row { bust: ruling.bust, action: ruling.action })
 }
 
 pub fn bust_summary(bust_count: Size, spot_count: Size) -> Text {
   found = bust_count.with_noun("suspected bust", "suspected busts")
   "{found} in {spot_count.with_noun("spot", "spots")}"
+}
+
+pub fn ruling_summary(rulings: [Ruling], spot_count: Size) -> Text {
+  fixed_count = rulings.count(ruling => ruling.action is :fixed)
+  "fixed {fixed_count.with_commas()} of {bust_summary(rulings.size, spot_count)}"
 }
