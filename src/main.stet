@@ -179,7 +179,7 @@ fn complain(exit_code: u8, message: Str) -> u8 {
   io.report(exit_code, "bustfinder: {system.unquoted_line(message)}")
 }
 
-fn main() -> u8 {
+pub fn main() -> u8 {
   options = cli.read<Options>("bustfinder") catch e { return cli.report(e) }
   run(options.command) catch failure {
     return match failure {

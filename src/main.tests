@@ -2,28 +2,17 @@
 import server/scenarios {
   CommandResult, check_all_or_nothing, read_file, read_file_bytes, run_command, write_file,
 }
+import ./machine { bytes_of, expect_nothing_saved, refusal, with_log }
 
-const lines = """
+const short_log = """
   2026-11-28T14:00:00Z 14025000 K1ABC 21.5 -0.3
   2026-11-28T14:00:05Z 14025100 K1ABD 4 12
 
   """
 
-// Runs a test's commands on a machine that has `lines` in log.txt, and packed in log.spots.
-fn with_tool(scene: fn()) {
-  scenarios.run(main, autostart: false, files: [("log.txt", lines)], () => {
-    expect run_command("pack log.txt -o log.spots") == CommandResult {}
-    scene()
-  })
-}
-
-fn refusal(exit_code: u8, message: Str) -> CommandResult {
-  CommandResult { exit_code, stderr: "bustfinder: {message}\n" }
-}
-
 test "list prints what was packed" with scenarios {
-  with_tool(() => {
-    expect run_command("list log.spots") == CommandResult { stdout: lines }
+  with_log(short_log, () => {
+    expect run_command("list log.spots") == CommandResult { stdout: short_log }
   })
 }
 
@@ -31,10 +20,8 @@ test "identical records are each packed and listed" with scenarios {
   repeated = "2026-11-28T14:00:02Z 14025100 K1ABC 24 -0.3\n"
   earlier = "2026-11-28T13:59:00Z 7011000 DL5XY 17 0\n"
   log = each(repeated.repeat(2), "{repeated}{repeated}{earlier}{repeated}")
-  with_tool(() => {
-    write_file("repeats.txt", log)
-    expect run_command("pack repeats.txt -o a.spots") == CommandResult {}
-    expect run_command("list a.spots") == CommandResult { stdout: log }
+  with_log(log, () => {
+    expect run_command("list log.spots") == CommandResult { stdout: log }
   })
 }
 
@@ -49,23 +36,23 @@ test "list prints a line for each record, in the file's order" (records: List<Sa
     with scenarios {
   file = spot_file.encode(records.map(record => spot_text.parse(record.line)))
   stdout = records.map(record => "{record.line}\n").join("")
-  with_tool(() => {
+  with_log(short_log, () => {
     expect run_command("list -", input: file) == CommandResult { stdout }
   })
 }
 
 test "pack reads standard input, and skips comments and blank lines" with scenarios {
-  with_tool(() => {
-    expect run_command("pack - -o other", input: "# 20 metres\n \n{lines}") == CommandResult {}
-    expect run_command("list other").stdout == lines
+  with_log(short_log, () => {
+    expect run_command("pack - -o other", input: "# 20 metres\n \n{short_log}") == CommandResult {}
+    expect run_command("list other").stdout == short_log
   })
 }
 
 test "a comment that ends in a lone CR doesn't hide the spots after it" with scenarios {
-  with_tool(() => {
-    log = "# 20 metres\n{lines}".replace("\n", "\r")
+  with_log(short_log, () => {
+    log = "# 20 metres\n{short_log}".replace("\n", "\r")
     expect run_command("pack - -o other", input: log) == CommandResult {}
-    expect run_command("list other").stdout == lines
+    expect run_command("list other").stdout == short_log
   })
 }
 
@@ -75,19 +62,6 @@ table LineEnd | characters: Str {
   lf          | "\n"
   cr_lf       | "\r\n"
   cr          | "\r"
-}
-
-// Gives pack the text by name and on standard input, for a file that exists and one that doesn't.
-fn expect_no_spots(text: Str) {
-  write_file("quiet.txt", text)
-  saved = read_file_bytes("log.spots")
-  for input in ["quiet.txt", "-"] {
-    for out in ["log.spots", "new.spots"] {
-      expect run_command("pack {input} -o {out}", input: text)
-        == refusal(1, "the input has no spots")
-      expect read_file_bytes("log.spots") == saved and read_file_bytes("new.spots") is none
-    }
-  }
 }
 
 test "every spot is packed and every line is counted, however the lines end" (
@@ -110,10 +84,13 @@ test "every spot is packed and every line is counted, however the lines end" (
     if kind is :spot { listed.add("{spot}\n") }
   }
 
-  with_tool(() => {
+  with_log(short_log, () => {
     for text in [log[..], log.trim_end()] {
       if listed.is_empty() {
-        expect_no_spots(text)
+        write_file("quiet.txt", text)
+        for input in ["quiet.txt", "-"] {
+          expect_nothing_saved("pack {input}", refusal(1, "the input has no spots"), text)
+        }
       } else {
         expect run_command("pack - -o other", input: text) == CommandResult {}
         expect run_command("list other") == CommandResult { stdout: listed }
@@ -126,23 +103,25 @@ test "every spot is packed and every line is counted, however the lines end" (
 }
 
 test "a bad line is named, and the old file is kept" with scenarios {
-  with_tool(() => {
-    expect run_command("pack - -o log.spots", input: "{lines}\n2026-11-28T14:00:05Z 7.1 K1A 4 0")
-      == refusal(1, "line 4: expected a frequency in whole hertz")
-    expect run_command("list log.spots").stdout == lines
+  with_log(short_log, () => {
+    expect run_command(
+      "pack - -o log.spots",
+      input: "{short_log}\n2026-11-28T14:00:05Z 7.1 K1A 4 0",
+    ) == refusal(1, "line 4: expected a frequency in whole hertz")
+    expect run_command("list log.spots").stdout == short_log
   })
 }
 
 test "text with no spots is refused, and the old file is kept" with scenarios {
   log = each("", "# 20 metres\r\n \t\n\n#2026-11-28T14:00:02Z 14025100 K1ABC 24 -0.3\n")
-  with_tool(() => {
+  with_log(short_log, () => {
     expect run_command("pack - -o log.spots", input: log) == refusal(1, "the input has no spots")
-    expect run_command("list log.spots") == CommandResult { stdout: lines }
+    expect run_command("list log.spots") == CommandResult { stdout: short_log }
   })
 }
 
 test "text with no spots makes no file" with scenarios {
-  with_tool(() => {
+  with_log(short_log, () => {
     write_file("quiet.txt", "# nothing heard\n")
     expect run_command("pack quiet.txt -o new.spots") == refusal(1, "the input has no spots")
     expect run_command("list new.spots") == refusal(2, "\"new.spots\": no such file or folder")
@@ -150,14 +129,14 @@ test "text with no spots makes no file" with scenarios {
 }
 
 test "pack doesn't overwrite its input" with scenarios {
-  with_tool(() => {
+  with_log(short_log, () => {
     expect run_command("pack log.txt -o ./log.txt") == refusal(2, "--out would overwrite the input")
-    expect read_file("log.txt") == lines
+    expect read_file("log.txt") == short_log
   })
 }
 
 test "an output that is the input is refused as that, even if it has no spots" with scenarios {
-  with_tool(() => {
+  with_log(short_log, () => {
     write_file("quiet.txt", "# nothing heard\n")
     expect run_command("pack quiet.txt -o quiet.txt")
       == refusal(2, "--out would overwrite the input")
@@ -166,7 +145,7 @@ test "an output that is the input is refused as that, even if it has no spots" w
 
 test "a spot file with a count of zero still opens" with scenarios {
   file = "SKIMSPT1\0\0\0\0\0\0\0\0"
-  with_tool(() => {
+  with_log(short_log, () => {
     expect run_command("list -", input: file) == CommandResult {}
     expect run_command("find -", input: file)
       == CommandResult { stderr: "0 suspected busts in 0 spots\n" }
@@ -174,14 +153,14 @@ test "a spot file with a count of zero still opens" with scenarios {
 }
 
 test "whatever fails, pack leaves the old file or the new one" with scenarios {
-  with_tool(() => {
-    write_file("more.txt", lines + lines)
+  with_log(short_log, () => {
+    write_file("more.txt", short_log + short_log)
     check_all_or_nothing("pack more.txt -o log.spots", reads: ["list log.spots"])
   })
 }
 
 test "a file that's missing, damaged or of another kind is refused" with scenarios {
-  with_tool(() => {
+  with_log(short_log, () => {
     write_file("short", "SKIMSPT1\u{2}\0\0\0\0\0\0\0K1ABC")
     expect run_command("list nothing") == refusal(2, "\"nothing\": no such file or folder")
     expect run_command("list log.txt") == refusal(1, "can't use this file: it isn't a spot file")
@@ -194,16 +173,8 @@ test "a file that's missing, damaged or of another kind is refused" with scenari
 
 const contest: [u8] = embed "../samples/contest.txt"
 
-fn with_contest(scene: fn()) {
-  with_tool(() => {
-    write_file("contest.txt", contest)
-    expect run_command("pack contest.txt -o contest.spots") == CommandResult {}
-    scene()
-  })
-}
-
 fn flagged_calls(options: Str) -> List<Text> {
-  run = run_command("find contest.spots {options}")
+  run = run_command("find log.spots {options}")
   expect run.exit_code == 0
   run.stdout.lines()[1..].map(row => Text(row.words().list()[3]))
 }
@@ -215,25 +186,23 @@ test "find prints each bust with the likely call and both counts" with scenarios
     2026-11-28T14:01:44Z  14025100     6.5  EK1ABC      1  K1ABC       6
 
     """
-  with_contest(() => {
-    expect run_command("find contest.spots")
+  with_log(contest, () => {
+    expect run_command("find log.spots")
       == CommandResult { stdout, stderr: "2 suspected busts in 12 spots\n" }
   })
 }
 
 test "find prints only a summary if there are no busts" with scenarios {
-  with_tool(() => {
+  with_log(short_log, () => {
     expect run_command("find log.spots")
       == CommandResult { stderr: "0 suspected busts in 2 spots\n" }
   })
 }
 
-fn packed_contest() -> List<u8> { read_file_bytes("contest.spots") else panic("it was packed") }
-
 test "a file that's cut between records, or ends in a bad one, prints no spots" with scenarios {
   command = each("find", "list")
-  with_contest(() => {
-    var file = packed_contest()
+  with_log(contest, () => {
+    var file = bytes_of("log.spots")
     last_record = file.size - 32
     expect run_command("{command} -", input: file[..last_record]) == refusal(
       1,
@@ -253,8 +222,8 @@ test "another program's NaNs and infinities are shown, and change no bust" with 
     2026-11-28T14:01:44Z  14025100     NaN  EK1ABC      1  K1ABC       6
 
     """
-  with_contest(() => {
-    var file = packed_contest()
+  with_log(contest, () => {
+    var file = bytes_of("log.spots")
     for record in 16..file.size by 32 {
       file.store_le16(record + 28, 0x7e01)
       file.store_le16(record + 30, 0x7c00)
@@ -268,7 +237,7 @@ test "another program's NaNs and infinities are shown, and change no bust" with 
 }
 
 test "each of find's options changes what's flagged" with scenarios {
-  with_contest(() => {
+  with_log(contest, () => {
     expect flagged_calls("--hertz 199") == ["EK1ABC"]
     expect flagged_calls("--time 95s") == ["K1ABD"]
     expect flagged_calls("--ratio 1.5") == ["K1ABD", "EK1ABC", "DL5XZ"]
@@ -276,10 +245,15 @@ test "each of find's options changes what's flagged" with scenarios {
   })
 }
 
-// Returns the summary of `find` for a log with some spots of K1ABD, at 7 MHz and 14:00:00.
-fn summary(own_count: Size, rival_count: Size, rival_place: Str, options: Str = "") -> Text {
-  log = "2026-11-28T14:00:00Z 7000000 K1ABD 4 0\n".repeat(own_count)
+// Some spots of K1ABD at 7 MHz and 14:00:00, and some of K1ABC at another time and frequency.
+fn rivals_log(own_count: Size, rival_count: Size, rival_place: Str) -> Text {
+  "2026-11-28T14:00:00Z 7000000 K1ABD 4 0\n".repeat(own_count)
     + "2026-11-28T{rival_place} K1ABC 20 0\n".repeat(rival_count)
+}
+
+// Returns the summary of `find` for such a log.
+fn summary(own_count: Size, rival_count: Size, rival_place: Str, options: Str = "") -> Text {
+  log = rivals_log(own_count, rival_count, rival_place)
   expect run_command("pack - -o rivals.spots", input: log) == CommandResult {}
   run = run_command("find rivals.spots {options}")
   expect run.exit_code == 0
@@ -287,7 +261,7 @@ fn summary(own_count: Size, rival_count: Size, rival_place: Str, options: Str = 
 }
 
 test "the default window reaches 500 Hz and 10 minutes each way, and no further" with scenarios {
-  with_tool(() => {
+  with_log(short_log, () => {
     for corner in ["13:50:00Z 6999500", "14:10:00Z 7000500"] {
       expect summary(1, 5, corner) == "1 suspected bust in 6 spots\n"
     }
@@ -303,14 +277,14 @@ test "the default window reaches 500 Hz and 10 minutes each way, and no further"
 }
 
 test "the default ratio is 5, to the hundredth" with scenarios {
-  with_tool(() => {
+  with_log(short_log, () => {
     expect summary(100, 500, "14:00:00Z 7000000") == "100 suspected busts in 600 spots\n"
     expect summary(100, 499, "14:00:00Z 7000000") == "0 suspected busts in 599 spots\n"
   })
 }
 
 test "a window is as wide as its options say, even at zero or part of a second" with scenarios {
-  with_tool(() => {
+  with_log(short_log, () => {
     (flagged, spared) = ("1 suspected bust in 6 spots\n", "0 suspected busts in 6 spots\n")
     expect summary(1, 5, "14:00:00Z 7000000", "--hertz 0 --time 0s") == flagged
     expect summary(1, 5, "14:00:00Z 7000001", "--hertz 0") == spared
@@ -321,7 +295,7 @@ test "a window is as wide as its options say, even at zero or part of a second" 
 
 test "a window below zero or a ratio of 1 or less is refused" with scenarios {
   option = each("--hertz=-1", "--time=-1s", "--ratio=1", "--ratio=0.5", "--ratio=2.125")
-  with_tool(() => {
+  with_log(short_log, () => {
     run = run_command("find log.spots {option}")
     expect run.exit_code == 2 and run.stdout == "" and run.stderr.contains(option.cut('=').0)
   })
@@ -347,17 +321,6 @@ const mixed_log = """
 
 const known_list = "# real stations\r\n\r\n  k1abd\t\r\nW9XYZ\r\nK1ABD"
 
-// Adds `mixed_log`, packed in a.spots, and `known_list` in known.txt.
-fn with_mixed_log(scene: fn()) {
-  with_tool(() => {
-    write_file("known.txt", known_list)
-    expect run_command("pack - -o a.spots", input: mixed_log) == CommandResult {}
-    scene()
-  })
-}
-
-fn saved(path: Str) -> List<u8> { read_file_bytes(path) else panic("the file was saved") }
-
 test "find spares the known calls, and still flags the other spots" with scenarios {
   stdout = """
     TIME                     HERTZ  SIGNAL  CALL   HEARD  LIKELY  HEARD
@@ -366,10 +329,10 @@ test "find spares the known calls, and still flags the other spots" with scenari
 
     """
   expected = CommandResult { stdout, stderr: "2 suspected busts in 13 spots\n" }
-  with_mixed_log(() => {
-    expect run_command("find a.spots -r 2 -k known.txt") == expected
-    expect run_command("find a.spots -r 2 --known -", input: known_list) == expected
-    expect run_command("find - -r 2 -k known.txt", input: saved("a.spots")) == expected
+  with_log(mixed_log, [("known.txt", known_list)], () => {
+    expect run_command("find log.spots -r 2 -k known.txt") == expected
+    expect run_command("find log.spots -r 2 --known -", input: known_list) == expected
+    expect run_command("find - -r 2 -k known.txt", input: bytes_of("log.spots")) == expected
   })
 }
 
@@ -383,31 +346,31 @@ fn bad_known_call(line_number: Int) -> CommandResult {
 test "every known call is read and every line is counted, however the lines end" with scenarios {
   end = each(LineEnd.all).characters
   calls = "# real\nk1axd\n \t\n\n\tDL5X \n #K1ABD\nK1AXD".replace("\n", end)
-  with_mixed_log(() => {
-    expect run_command("find a.spots -r 2 -k -", input: calls).stdout.lines()[1..]
+  with_log(mixed_log, () => {
+    expect run_command("find log.spots -r 2 -k -", input: calls).stdout.lines()[1..]
       == List.filled(2, "2026-11-28T14:00:05Z  14025200       4  K1ABD      2  K1ABC       4")
-    expect run_command("find a.spots -k -", input: "{calls}{end}?") == bad_known_call(8)
+    expect run_command("find log.spots -k -", input: "{calls}{end}?") == bad_known_call(8)
   })
 }
 
 test "a line that isn't one valid call refuses the run" with scenarios {
   line = each("K1ABC K1ABD", "K1ABC # Bob", "K1-ABC", "VP2E/W1ABCDEF/QRP", "K1ABC\0", "K1ÄBC")
-  with_mixed_log(() => {
-    expect run_command("find a.spots -r 2 -k -", input: "# real stations\nW9XYZ\n{line}\nK1ABC\n")
+  with_log(mixed_log, () => {
+    expect run_command("find log.spots -r 2 -k -", input: "# real stations\nW9XYZ\n{line}\nK1ABC\n")
       == bad_known_call(3)
   })
 }
 
 test "a list that has no calls, is missing or shares standard input is refused" with scenarios {
-  with_mixed_log(() => {
+  with_log(mixed_log, () => {
     for calls in ["", "# real stations\r\n \t\n\n#K1ABC"] {
-      expect run_command("find a.spots -k -", input: calls)
+      expect run_command("find log.spots -k -", input: calls)
         == refusal(1, "--known -: the list has no calls")
     }
 
-    expect run_command("find a.spots -k nothing")
+    expect run_command("find log.spots -k nothing")
       == refusal(2, "\"nothing\": no such file or folder")
-    expect run_command("find - -k -", input: saved("a.spots"))
+    expect run_command("find - -k -", input: bytes_of("log.spots"))
       == refusal(2, "the spot file and --known can't both be standard input")
   })
 }
@@ -421,12 +384,12 @@ test "fix corrects the busts that have no tie or chain, and says which" with sce
     2026-11-28T14:03:02Z  21030100       3  DL5X       1  DL5XY       2  tie
 
     """
-  input = each("a.spots", "-")
-  with_mixed_log(() => {
-    expect run_command("fix {input} -r 2 -o b.spots", input: saved("a.spots"))
+  input = each("log.spots", "-")
+  with_log(mixed_log, () => {
+    expect run_command("fix {input} -r 2 -o b.spots", input: bytes_of("log.spots"))
       == CommandResult { stdout, stderr: "fixed 2 of 4 suspected busts in 13 spots\n" }
     expect run_command("list b.spots").stdout == mixed_log.replace("K1ABD 4", "K1ABC 4")
-    expect run_command("list a.spots").stdout == mixed_log
+    expect run_command("list log.spots").stdout == mixed_log
   })
 }
 
@@ -438,9 +401,9 @@ test "fix spares a known call, and trusts it as a suggestion" with scenarios {
 
     """
   calls = each("known.txt", "-")
-  with_mixed_log(() => {
+  with_log(mixed_log, [("known.txt", known_list)], () => {
     write_file("b.spots", "SKIMSPT1 and an older file")
-    expect run_command("fix a.spots -r 2 --known {calls} -o b.spots", input: known_list)
+    expect run_command("fix log.spots -r 2 --known {calls} -o b.spots", input: known_list)
       == CommandResult { stdout, stderr: "fixed 1 of 2 suspected busts in 13 spots\n" }
     expect run_command("list b.spots").stdout == mixed_log.replace("K1AXD", "K1ABD")
   })
@@ -467,13 +430,7 @@ const contested_log = """
 
   """
 
-fn with_contested_log(scene: fn()) {
-  with_tool(() => {
-    write_file("known.txt", "K1ABC\nDL5XZ\nW9XYA\n")
-    expect run_command("pack - -o a.spots", input: contested_log) == CommandResult {}
-    scene()
-  })
-}
+const contested_list = "K1ABC\nDL5XZ\nW9XYA\n"
 
 test "find suggests a known call ahead of one that was heard as often or more" with scenarios {
   stdout = """
@@ -483,8 +440,8 @@ test "find suggests a known call ahead of one that was heard as often or more" w
     2026-11-28T14:05:01Z   7011000     6.5  W9XY       1  W9XYZ       2
 
     """
-  with_contested_log(() => {
-    expect run_command("find a.spots -r 2 -k known.txt")
+  with_log(contested_log, [("known.txt", contested_list)], () => {
+    expect run_command("find log.spots -r 2 -k known.txt")
       == CommandResult { stdout, stderr: "3 suspected busts in 16 spots\n" }
   })
 }
@@ -497,8 +454,8 @@ test "fix writes the known call, which an unknown one can't tie with" with scena
     2026-11-28T14:05:01Z   7011000     6.5  W9XY       1  W9XYZ       2  fixed
 
     """
-  with_contested_log(() => {
-    expect run_command("fix a.spots -r 2 -k known.txt -o b.spots")
+  with_log(contested_log, [("known.txt", contested_list)], () => {
+    expect run_command("fix log.spots -r 2 -k known.txt -o b.spots")
       == CommandResult { stdout, stderr: "fixed 3 of 3 suspected busts in 16 spots\n" }
     expect run_command("list b.spots").stdout
       == contested_log
@@ -517,9 +474,9 @@ test "if both readings are known, or there's no list, the counts decide" with sc
 
     """
   options = each("-k -", "")
-  with_contested_log(() => {
+  with_log(contested_log, () => {
     expect run_command(
-      "fix a.spots -r 2 {options} -o b.spots",
+      "fix log.spots -r 2 {options} -o b.spots",
       input: "K1ABC\nK1ABE\nDL5XY\nDL5XZ\n",
     ) == CommandResult { stdout, stderr: "fixed 2 of 3 suspected busts in 16 spots\n" }
   })
@@ -531,38 +488,39 @@ test "fix doesn't write a known call that falls short of the ratio" with scenari
     2026-11-28T14:00:05Z  14025200       4  K1ABD      1  K1ABE       3  fixed
 
     """
-  with_contested_log(() => {
-    expect run_command("fix a.spots -r 2.01 -k known.txt -o b.spots")
+  with_log(contested_log, [("known.txt", contested_list)], () => {
+    expect run_command("fix log.spots -r 2.01 -k known.txt -o b.spots")
       == CommandResult { stdout, stderr: "fixed 1 of 1 suspected bust in 16 spots\n" }
     expect run_command("list b.spots").stdout == contested_log.replace("K1ABD", "K1ABE")
   })
 }
 
 test "with nothing to fix, the output is an exact copy" with scenarios {
-  with_mixed_log(() => {
-    expect run_command("fix a.spots -o b.spots")
+  with_log(mixed_log, () => {
+    expect run_command("fix log.spots -o b.spots")
       == CommandResult { stderr: "fixed 0 of 0 suspected busts in 13 spots\n" }
-    expect saved("b.spots") == saved("a.spots")
+    expect bytes_of("b.spots") == bytes_of("log.spots")
 
-    tied = run_command("fix a.spots -r 2 -k - -o c.spots", input: "K1ABD\nK1AXD")
+    tied = run_command("fix log.spots -r 2 -k - -o c.spots", input: "K1ABD\nK1AXD")
     expect tied.exit_code == 0 and tied.stderr == "fixed 0 of 1 suspected bust in 13 spots\n"
-    expect saved("c.spots") == saved("a.spots")
+    expect bytes_of("c.spots") == bytes_of("log.spots")
   })
 }
 
 test "fix's summary writes large numbers as find's does" with scenarios {
-  with_tool(() => {
-    expect summary(1000, 5000, "14:00:00Z 7000000") == "1,000 suspected busts in 6,000 spots\n"
-    expect run_command("fix rivals.spots -o b.spots").stderr
+  with_log(rivals_log(1000, 5000, "14:00:00Z 7000000"), () => {
+    found = run_command("find log.spots")
+    expect found.exit_code == 0 and found.stderr == "1,000 suspected busts in 6,000 spots\n"
+    expect run_command("fix log.spots -o b.spots").stderr
       == "fixed 1,000 of 1,000 suspected busts in 6,000 spots\n"
   })
 }
 
 test "fix flags what find does, with each of find's options" with scenarios {
   options = each("", "--hertz 199", "--time 95s", "--ratio 1.5", "-f 99999999 -t 9h -r 3")
-  with_contest(() => {
-    found = run_command("find contest.spots {options}")
-    fixed = run_command("fix contest.spots {options} -o b.spots")
+  with_log(contest, () => {
+    found = run_command("find log.spots {options}")
+    fixed = run_command("fix log.spots {options} -o b.spots")
     expect fixed.stdout.lines().map(row => Text(row.cut_last(' ').0.trim_end()))
       == found.stdout.lines().map(row => Text(row))
     expect fixed.exit_code == 0 and fixed.stderr.ends_with(" of {found.stderr}")
@@ -586,7 +544,7 @@ test "fix changes the calls that it reports as fixed, and no other byte" (
     file.put_le32(signal_and_offset)
   }
 
-  with_tool(() => {
+  with_log(short_log, () => {
     run = run_command("fix - --hertz 4 --ratio 1.5 -o b.spots", input: file)
     var expected = copy file
     for row in run.stdout.lines() {
@@ -595,46 +553,44 @@ test "fix changes the calls that it reports as fixed, and no other byte" (
       expected[start..start + 16].copy_from(likely_call.pad_end(16, '\0').bytes)
     }
 
-    expect run.exit_code == 0 and saved("b.spots") == expected
+    expect run.exit_code == 0 and bytes_of("b.spots") == expected
   })
 }
 
-// Runs fix for an output that exists and one that doesn't, and expects both to be left alone.
-fn expect_fix_refused(arguments: Str, expected: CommandResult, input: [u8] = []) {
-  before = saved("log.spots")
-  for out in ["log.spots", "new.spots"] {
-    expect run_command("fix {arguments} -o {out}", input) == expected
-    expect saved("log.spots") == before and read_file_bytes("new.spots") is none
-  }
-}
-
 test "fix writes nothing if its spot file is damaged, empty or missing" with scenarios {
-  with_mixed_log(() => {
-    var file = saved("a.spots")
+  with_log(mixed_log, () => {
+    var file = bytes_of("log.spots")
     file[file.size - 32] = '?'
-    expect_fix_refused(
-      "- -r 2",
+    expect_nothing_saved(
+      "fix - -r 2",
       refusal(1, "can't use this file: spot 13 doesn't have a valid callsign"),
       file,
     )
-    expect_fix_refused("-", refusal(1, "the input has no spots"), "SKIMSPT1\0\0\0\0\0\0\0\0")
-    expect_fix_refused("nothing", refusal(2, "\"nothing\": no such file or folder"))
+    expect_nothing_saved("fix -", refusal(1, "the input has no spots"), "SKIMSPT1\0\0\0\0\0\0\0\0")
+    expect_nothing_saved("fix nothing", refusal(2, "\"nothing\": no such file or folder"))
   })
 }
 
 test "fix writes nothing if it can't use the list of known calls" with scenarios {
-  with_mixed_log(() => {
-    expect_fix_refused(
-      "a.spots -r 2 --known -",
+  with_log(mixed_log, () => {
+    expect_nothing_saved(
+      "fix log.spots -r 2 --known -",
       bad_known_call(3),
       "# real stations\nW9XYZ\nK1ABC K1ABD\n",
     )
-    expect_fix_refused("a.spots -k -", refusal(1, "--known -: the list has no calls"), "# none\n")
-    expect_fix_refused("a.spots -k nothing", refusal(2, "\"nothing\": no such file or folder"))
-    expect_fix_refused(
-      "- -k -",
+    expect_nothing_saved(
+      "fix log.spots -k -",
+      refusal(1, "--known -: the list has no calls"),
+      "# none\n",
+    )
+    expect_nothing_saved(
+      "fix log.spots -k nothing",
+      refusal(2, "\"nothing\": no such file or folder"),
+    )
+    expect_nothing_saved(
+      "fix - -k -",
       refusal(2, "the spot file and --known can't both be standard input"),
-      saved("a.spots"),
+      bytes_of("log.spots"),
     )
   })
 }
@@ -646,25 +602,28 @@ test "fix prints no table for a bad option, or an output that it can't write" wi
     ("-o b.spots -r 1", "--ratio"),
     ("-o nowhere/b.spots", "nowhere"),
   )
-  with_mixed_log(() => {
-    run = run_command("fix a.spots -r 2 {options}")
+  with_log(mixed_log, () => {
+    run = run_command("fix log.spots -r 2 {options}")
     expect run.exit_code == 2 and run.stdout == "" and run.stderr.contains(culprit)
     expect read_file_bytes("b.spots") is none
   })
 }
 
 test "fix doesn't overwrite either of its inputs" with scenarios {
-  out = each("a.spots", "./a.spots", "known.txt", "./known.txt")
-  with_mixed_log(() => {
-    expect run_command("fix a.spots -r 2 -k known.txt -o {out}")
+  out = each("log.spots", "./log.spots", "known.txt", "./known.txt")
+  with_log(mixed_log, [("known.txt", known_list)], () => {
+    expect run_command("fix log.spots -r 2 -k known.txt -o {out}")
       == refusal(2, "--out would overwrite the input")
-    expect run_command("list a.spots").stdout == mixed_log and read_file("known.txt") == known_list
+    expect run_command("list log.spots").stdout == mixed_log
+      and read_file("known.txt") == known_list
   })
 }
 
 test "whatever fails, fix leaves the old file or the new one" with scenarios {
-  with_mixed_log(() => {
-    check_all_or_nothing("fix a.spots -r 2 -k known.txt -o log.spots", reads: ["list log.spots"])
+  with_log(mixed_log, [("known.txt", known_list)], () => {
+    check_all_or_nothing("fix log.spots -r 2 -k known.txt -o older.spots", reads: [
+      "list older.spots",
+    ])
   })
 }
 
@@ -693,15 +652,9 @@ const four_band_log = """
 
   """
 
-// Adds `four_band_log`, packed in a.spots, and three lists, of which club has no calls.
-fn with_three_lists(scene: fn()) {
-  with_tool(() => {
-    write_file("mine", "K1ABD\n")
-    write_file("master", "W1AW\nw9xy\n")
-    write_file("club", "# nobody yet\n")
-    expect run_command("pack - -o a.spots", input: four_band_log) == CommandResult {}
-    scene()
-  })
+// The last has no calls.
+fn three_lists() -> List<(Str, [u8])> {
+  [("mine", "K1ABD\n"), ("master", "W1AW\nw9xy\n"), ("club", "# nobody yet\n")]
 }
 
 test "a second list doesn't drop the first" with scenarios {
@@ -713,19 +666,19 @@ test "a second list doesn't drop the first" with scenarios {
     2026-11-28T14:00:30Z  28020000       5  OK1RA      1  OK1RB       2
 
     """
-  with_three_lists(() => {
-    expect run_command("find a.spots -r 2 -k - --known mine", input: "W9XY\nOK1RB\n")
+  with_log(four_band_log, three_lists(), () => {
+    expect run_command("find log.spots -r 2 -k - --known mine", input: "W9XY\nOK1RB\n")
       == CommandResult { stdout, stderr: "4 suspected busts in 20 spots\n" }
   })
 }
 
 test "fix doesn't overwrite any of its lists" with scenarios {
   out = each("mine", "master")
-  with_three_lists(() => {
-    before = saved(out)
-    expect run_command("fix a.spots -k mine -k master -o {out}")
+  with_log(four_band_log, three_lists(), () => {
+    before = bytes_of(out)
+    expect run_command("fix log.spots -k mine -k master -o {out}")
       == refusal(2, "--out would overwrite the input")
-    expect saved(out) == before
+    expect bytes_of(out) == before
   })
 }
 
@@ -736,21 +689,21 @@ test "each list is checked, and the one at fault is named" with scenarios {
     ("nothing", refusal(2, "\"nothing\": no such file or folder")),
   )
   lists = each("-k {faulty} -k master", "-k master -k {faulty}")
-  with_three_lists(() => {
-    expect run_command("find a.spots -r 2 {lists}") == expected
-    expect_fix_refused("a.spots -r 2 {lists}", expected)
+  with_log(four_band_log, three_lists(), () => {
+    expect run_command("find log.spots -r 2 {lists}") == expected
+    expect_nothing_saved("fix log.spots -r 2 {lists}", expected)
   })
 }
 
 test "only one input can be standard input, which is checked before any list" with scenarios {
   (inputs, message) = each(
-    ("a.spots -k - -k -", "only one --known list can be standard input"),
-    ("a.spots -k club -k - -k mine -k -", "only one --known list can be standard input"),
+    ("log.spots -k - -k -", "only one --known list can be standard input"),
+    ("log.spots -k club -k - -k mine -k -", "only one --known list can be standard input"),
     ("- -k club -k - -k mine", "the spot file and --known can't both be standard input"),
   )
-  with_three_lists(() => {
+  with_log(four_band_log, three_lists(), () => {
     expect run_command("find {inputs}", input: "K1ABD\n") == refusal(2, message)
-    expect_fix_refused(inputs, refusal(2, message), "K1ABD\n")
+    expect_nothing_saved("fix {inputs}", refusal(2, message), "K1ABD\n")
   })
 }
 
@@ -767,11 +720,14 @@ table ListedCall | call: Str {
 type FewCalls = List<ListedCall> where 1 <= it.size <= 3
 type FewLists = List<FewCalls> where 1 <= it.size <= 4
 
+// The list at this position, if there is one, comes on standard input.
+type ListNumber = Int where 0 <= it < 4
+
 test "a call on any list is spared, just as if the lists were joined" (
   lists: FewLists,
-  piped: CallNumber,
+  piped: ListNumber,
 ) with scenarios {
-  with_three_lists(() => {
+  with_log(four_band_log, () => {
     var options = "", joined = "", input = ""
     for at, calls in lists {
       text = calls.map(listed => "{listed.call}\n").join("")
@@ -782,11 +738,11 @@ test "a call on any list is spared, just as if the lists were joined" (
     }
 
     write_file("joined", joined)
-    expect run_command("find a.spots -r 2 {options}", input)
-      == run_command("find a.spots -r 2 -k joined")
-    expect run_command("fix a.spots -r 2 {options} -o b.spots", input)
-      == run_command("fix a.spots -r 2 -k joined -o c.spots")
-    expect saved("b.spots") == saved("c.spots")
+    expect run_command("find log.spots -r 2 {options}", input)
+      == run_command("find log.spots -r 2 -k joined")
+    expect run_command("fix log.spots -r 2 {options} -o b.spots", input)
+      == run_command("fix log.spots -r 2 -k joined -o c.spots")
+    expect bytes_of("b.spots") == bytes_of("c.spots")
 
     after = run_command("list b.spots").stdout
     for call in joined.lines() {
@@ -798,8 +754,8 @@ test "a call on any list is spared, just as if the lists were joined" (
 
 test "fix refuses to write its spots where its table or its summary goes" with scenarios {
   out = each("/dev/stdout", "/dev/stderr")
-  with_three_lists(() => {
-    expect run_command("fix a.spots -r 2 -o {out}")
+  with_log(four_band_log, () => {
+    expect run_command("fix log.spots -r 2 -o {out}")
       == refusal(2, "--out can't be standard output or standard error")
   })
 }
@@ -809,17 +765,19 @@ fn not_a_spot_file() -> CommandResult {
 }
 
 test "text that arrives by a pipe isn't overwritten" with scenarios {
-  (command, path) = each(("pack -", "log.txt"), ("pack -", "mine"), ("fix a.spots -k -", "mine"))
-  with_three_lists(() => {
-    before = saved(path)
+  (command, path) = each(("pack -", "log.txt"), ("pack -", "mine"), ("fix log.spots -k -", "mine"))
+  with_log(four_band_log, three_lists(), () => {
+    before = bytes_of(path)
     expect run_command("{command} -o {path}", input: before) == not_a_spot_file()
-    expect saved(path) == before
+    expect bytes_of(path) == before
   })
 }
 
 test "an output that holds text is refused before any input is read" with scenarios {
-  command = each("pack nothing", "pack club", "fix nothing", "fix log.txt", "fix a.spots -k club")
-  with_three_lists(() => { expect run_command("{command} -o mine") == not_a_spot_file() })
+  command = each("pack nothing", "pack club", "fix nothing", "fix log.txt", "fix log.spots -k club")
+  with_log(four_band_log, three_lists(), () => {
+    expect run_command("{command} -o mine") == not_a_spot_file()
+  })
 }
 
 type MagicBytes = Int where 0 <= it <= 8
@@ -828,7 +786,7 @@ test "a file is replaced just if it's empty or begins as a spot file does" (
   shared_bytes: MagicBytes,
   rest: List<u8>,
 ) with scenarios {
-  with_tool(() => {
+  with_log(short_log, () => {
     for contents in [
       copy "SKIMSPT1".bytes[..shared_bytes],
       concat(["SKIMSPT1"[..shared_bytes], rest]),
@@ -837,9 +795,9 @@ test "a file is replaced just if it's empty or begins as a spot file does" (
         write_file("out", contents)
         run = run_command("{command} -o out")
         if contents.is_empty() or contents.starts_with("SKIMSPT1") {
-          expect run.exit_code == 0 and saved("out") == saved("log.spots")
+          expect run.exit_code == 0 and bytes_of("out") == bytes_of("log.spots")
         } else {
-          expect run == not_a_spot_file() and saved("out") == contents
+          expect run == not_a_spot_file() and bytes_of("out") == contents
         }
       }
     }
@@ -850,9 +808,8 @@ test "fix doesn't write a call that it's removing" with scenarios {
   log = "2026-11-28T14:00:00Z 7000000 K1ABE 4 0\n"
     + "2026-11-28T14:00:00Z 7000400 K1ABD 9 0\n".repeat(5)
     + "2026-11-28T14:00:00Z 7000800 K1ABC 20 0\n".repeat(25)
-  with_tool(() => {
-    expect run_command("pack - -o a.spots", input: log) == CommandResult {}
-    run = run_command("fix a.spots -o b.spots")
+  with_log(log, () => {
+    run = run_command("fix log.spots -o b.spots")
     expect run.stdout.lines()[1]
       == "2026-11-28T14:00:00Z  7000000       4  K1ABE      1  K1ABD       5  chain"
     expect run_command("list b.spots").stdout == log.replace("K1ABD", "K1ABC")
@@ -869,8 +826,8 @@ test "one unflagged spot of the suggested call is enough for a correction" with 
     2026-11-28T14:00:32Z  28020300       9  OK1RB      2  OK1RC       4  fixed
 
     """
-  with_three_lists(() => {
-    expect run_command("fix a.spots -r 2 -k mine -k master -o b.spots")
+  with_log(four_band_log, three_lists(), () => {
+    expect run_command("fix log.spots -r 2 -k mine -k master -o b.spots")
       == CommandResult { stdout, stderr: "fixed 4 of 5 suspected busts in 20 spots\n" }
     expect run_command("list b.spots").stdout
       == four_band_log
@@ -902,9 +859,8 @@ test "find counts the window's corners, and sorts the busts of one place by call
     2026-11-28T14:03:00Z  21030000       3  DL5X       1  DL5XY       5
 
     """
-  with_tool(() => {
-    expect run_command("pack - -o a.spots", input: edge_log()) == CommandResult {}
-    expect run_command("find a.spots")
+  with_log(edge_log(), () => {
+    expect run_command("find log.spots")
       == CommandResult { stdout, stderr: "3 suspected busts in 19 spots\n" }
   })
 }
@@ -922,9 +878,8 @@ test "a second fix can settle a tie by the first one's corrections" with scenari
     2026-11-28T14:03:00Z  21030000       3  DL5X       1  DL5XY       6  fixed
 
     """
-  with_tool(() => {
-    expect run_command("pack - -o a.spots", input: edge_log()) == CommandResult {}
-    expect run_command("fix a.spots --hertz 499 -o b.spots")
+  with_log(edge_log(), () => {
+    expect run_command("fix log.spots --hertz 499 -o b.spots")
       == CommandResult { stdout: first, stderr: "fixed 1 of 2 suspected busts in 19 spots\n" }
     expect run_command("fix b.spots -o /dev/null")
       == CommandResult { stdout: second, stderr: "fixed 2 of 2 suspected busts in 19 spots\n" }
@@ -939,7 +894,7 @@ test "list prints a spot as it was stored, and not as it was given" with scenari
     2017-01-01T00:00:00Z 7000000 G4X 2048 2052
 
     """
-  with_tool(() => {
+  with_log(short_log, () => {
     expect run_command("pack - -o log.spots", input: given) == CommandResult {}
     expect run_command("list log.spots") == CommandResult { stdout }
   })
@@ -947,7 +902,7 @@ test "list prints a spot as it was stored, and not as it was given" with scenari
 
 test "a file with fewer whole records than its header counts is refused" with scenarios {
   file = "SKIMSPT1\u{2}\0\0\0\0\0\0\0" + "K1ABC".pad_end(32, '\0')
-  with_tool(() => {
+  with_log(short_log, () => {
     expect run_command("find -", input: file) == refusal(
       1,
       "can't use this file: its header counts 2 spots of 32 bytes, but 32 bytes follow",
