@@ -1,14 +1,7 @@
 // These tests run the real main on a simulated machine.
-import server/scenarios {
-  CommandResult, check_all_or_nothing, read_file, read_file_bytes, run_command, write_file,
-}
+import server/scenarios { CommandResult, run_command, write_file }
+import ./logs { LineEnd, contest, four_band_log, known_list, mixed_log, short_log, three_lists }
 import ./machine { bytes_of, expect_nothing_saved, refusal, with_log }
-
-const short_log = """
-  2026-11-28T14:00:00Z 14025000 K1ABC 21.5 -0.3
-  2026-11-28T14:00:05Z 14025100 K1ABD 4 12
-
-  """
 
 test "list prints what was packed" with scenarios {
   with_log(short_log, () => {
@@ -57,12 +50,6 @@ test "a comment that ends in a lone CR doesn't hide the spots after it" with sce
 }
 
 type LineKind = spot | comment | commented_spot | blank | empty
-
-table LineEnd | characters: Str {
-  lf          | "\n"
-  cr_lf       | "\r\n"
-  cr          | "\r"
-}
 
 test "every spot is packed and every line is counted, however the lines end" (
   layout: List<(LineKind, LineEnd)>,
@@ -128,34 +115,12 @@ test "text with no spots makes no file" with scenarios {
   })
 }
 
-test "pack doesn't overwrite its input" with scenarios {
-  with_log(short_log, () => {
-    expect run_command("pack log.txt -o ./log.txt") == refusal(2, "--out would overwrite the input")
-    expect read_file("log.txt") == short_log
-  })
-}
-
-test "an output that is the input is refused as that, even if it has no spots" with scenarios {
-  with_log(short_log, () => {
-    write_file("quiet.txt", "# nothing heard\n")
-    expect run_command("pack quiet.txt -o quiet.txt")
-      == refusal(2, "--out would overwrite the input")
-  })
-}
-
 test "a spot file with a count of zero still opens" with scenarios {
   file = "SKIMSPT1\0\0\0\0\0\0\0\0"
   with_log(short_log, () => {
     expect run_command("list -", input: file) == CommandResult {}
     expect run_command("find -", input: file)
       == CommandResult { stderr: "0 suspected busts in 0 spots\n" }
-  })
-}
-
-test "whatever fails, pack leaves the old file or the new one" with scenarios {
-  with_log(short_log, () => {
-    write_file("more.txt", short_log + short_log)
-    check_all_or_nothing("pack more.txt -o log.spots", reads: ["list log.spots"])
   })
 }
 
@@ -170,8 +135,6 @@ test "a file that's missing, damaged or of another kind is refused" with scenari
     )
   })
 }
-
-const contest: [u8] = embed "../samples/contest.txt"
 
 fn flagged_calls(options: Str) -> List<Text> {
   run = run_command("find log.spots {options}")
@@ -300,26 +263,6 @@ test "a window below zero or a ratio of 1 or less is refused" with scenarios {
     expect run.exit_code == 2 and run.stdout == "" and run.stderr.contains(option.cut('=').0)
   })
 }
-
-// At a ratio of 2, this has a bust that's repeated, a bust of that bust, and a tie.
-const mixed_log = """
-  2026-11-28T14:03:00Z 21030000 DL5XZ 17 0
-  2026-11-28T14:00:02Z 14025100 K1ABC 24 -0.3
-  2026-11-28T14:00:05Z 14025200 K1ABD 4 -8
-  2026-11-28T14:00:05Z 14025200 K1ABD 4 -8
-  2026-11-28T14:00:03Z 14025000 K1ABC 18.5 12
-  2026-11-28T14:01:44Z 14025100 K1AXD 6.5 3
-  2026-11-28T14:00:09Z 14025100 K1ABC 15 0
-  2026-11-28T14:01:40Z 14025100 K1ABC 22 -0.3
-  2026-11-28T14:02:10Z 7011000 K1ABD 27 1.5
-  2026-11-28T14:03:01Z 21030300 DL5XY 20 0
-  2026-11-28T14:03:02Z 21030100 DL5X 3 0
-  2026-11-28T14:03:04Z 21030000 DL5XZ 12 -8
-  2026-11-28T14:03:05Z 21030300 DL5XY 19 0
-
-  """
-
-const known_list = "# real stations\r\n\r\n  k1abd\t\r\nW9XYZ\r\nK1ABD"
 
 test "find spares the known calls, and still flags the other spots" with scenarios {
   stdout = """
@@ -595,68 +538,6 @@ test "fix writes nothing if it can't use the list of known calls" with scenarios
   })
 }
 
-test "fix prints no table for a bad option, or an output that it can't write" with scenarios {
-  (options, culprit) = each(
-    ("", "--out"),
-    ("-o -", "--out"),
-    ("-o b.spots -r 1", "--ratio"),
-    ("-o nowhere/b.spots", "nowhere"),
-  )
-  with_log(mixed_log, () => {
-    run = run_command("fix log.spots -r 2 {options}")
-    expect run.exit_code == 2 and run.stdout == "" and run.stderr.contains(culprit)
-    expect read_file_bytes("b.spots") is none
-  })
-}
-
-test "fix doesn't overwrite either of its inputs" with scenarios {
-  out = each("log.spots", "./log.spots", "known.txt", "./known.txt")
-  with_log(mixed_log, [("known.txt", known_list)], () => {
-    expect run_command("fix log.spots -r 2 -k known.txt -o {out}")
-      == refusal(2, "--out would overwrite the input")
-    expect run_command("list log.spots").stdout == mixed_log
-      and read_file("known.txt") == known_list
-  })
-}
-
-test "whatever fails, fix leaves the old file or the new one" with scenarios {
-  with_log(mixed_log, [("known.txt", known_list)], () => {
-    check_all_or_nothing("fix log.spots -r 2 -k known.txt -o older.spots", reads: [
-      "list older.spots",
-    ])
-  })
-}
-
-// At a ratio of 2, each band has a bust. On the last two, the suggested call is flagged as well.
-const four_band_log = """
-  2026-11-28T14:00:00Z 14025100 K1ABC 24 0
-  2026-11-28T14:00:01Z 14025200 K1ABD 4 0
-  2026-11-28T14:00:02Z 14025100 K1ABC 15 0
-  2026-11-28T14:00:10Z 7011000 W9XYZ 27 0
-  2026-11-28T14:00:11Z 7011000 W9XY 6.5 0
-  2026-11-28T14:00:12Z 7011100 W9XYZ 21 0
-  2026-11-28T14:00:20Z 21030000 DL5XA 3 0
-  2026-11-28T14:00:21Z 21030400 DL5XB 7 0
-  2026-11-28T14:00:22Z 21030400 DL5XB 8 0
-  2026-11-28T14:00:23Z 21030800 DL5XC 20 0
-  2026-11-28T14:00:24Z 21030800 DL5XC 19 0
-  2026-11-28T14:00:25Z 21030800 DL5XC 22 0
-  2026-11-28T14:00:26Z 21030800 DL5XC 18 0
-  2026-11-28T14:00:30Z 28020000 OK1RA 5 0
-  2026-11-28T14:00:31Z 28020299 OK1RB 12 0
-  2026-11-28T14:00:32Z 28020300 OK1RB 9 0
-  2026-11-28T14:00:33Z 28020800 OK1RC 25 0
-  2026-11-28T14:00:34Z 28020800 OK1RC 26 0
-  2026-11-28T14:00:35Z 28020800 OK1RC 23 0
-  2026-11-28T14:00:36Z 28020800 OK1RC 30 0
-
-  """
-
-// The last has no calls.
-fn three_lists() -> List<(Str, [u8])> {
-  [("mine", "K1ABD\n"), ("master", "W1AW\nw9xy\n"), ("club", "# nobody yet\n")]
-}
-
 test "a second list doesn't drop the first" with scenarios {
   stdout = """
     TIME                     HERTZ  SIGNAL  CALL   HEARD  LIKELY  HEARD
@@ -669,16 +550,6 @@ test "a second list doesn't drop the first" with scenarios {
   with_log(four_band_log, three_lists(), () => {
     expect run_command("find log.spots -r 2 -k - --known mine", input: "W9XY\nOK1RB\n")
       == CommandResult { stdout, stderr: "4 suspected busts in 20 spots\n" }
-  })
-}
-
-test "fix doesn't overwrite any of its lists" with scenarios {
-  out = each("mine", "master")
-  with_log(four_band_log, three_lists(), () => {
-    before = bytes_of(out)
-    expect run_command("fix log.spots -k mine -k master -o {out}")
-      == refusal(2, "--out would overwrite the input")
-    expect bytes_of(out) == before
   })
 }
 
@@ -748,58 +619,6 @@ test "a call on any list is spared, just as if the lists were joined" (
     for call in joined.lines() {
       expect four_band_log.lines()
         .all(line => after.contains(line) or not line.contains(" {call} "))
-    }
-  })
-}
-
-test "fix refuses to write its spots where its table or its summary goes" with scenarios {
-  out = each("/dev/stdout", "/dev/stderr")
-  with_log(four_band_log, () => {
-    expect run_command("fix log.spots -r 2 -o {out}")
-      == refusal(2, "--out can't be standard output or standard error")
-  })
-}
-
-fn not_a_spot_file() -> CommandResult {
-  refusal(2, "--out would overwrite something that isn't a spot file")
-}
-
-test "text that arrives by a pipe isn't overwritten" with scenarios {
-  (command, path) = each(("pack -", "log.txt"), ("pack -", "mine"), ("fix log.spots -k -", "mine"))
-  with_log(four_band_log, three_lists(), () => {
-    before = bytes_of(path)
-    expect run_command("{command} -o {path}", input: before) == not_a_spot_file()
-    expect bytes_of(path) == before
-  })
-}
-
-test "an output that holds text is refused before any input is read" with scenarios {
-  command = each("pack nothing", "pack club", "fix nothing", "fix log.txt", "fix log.spots -k club")
-  with_log(four_band_log, three_lists(), () => {
-    expect run_command("{command} -o mine") == not_a_spot_file()
-  })
-}
-
-type MagicBytes = Int where 0 <= it <= 8
-
-test "a file is replaced just if it's empty or begins as a spot file does" (
-  shared_bytes: MagicBytes,
-  rest: List<u8>,
-) with scenarios {
-  with_log(short_log, () => {
-    for contents in [
-      copy "SKIMSPT1".bytes[..shared_bytes],
-      concat(["SKIMSPT1"[..shared_bytes], rest]),
-    ] {
-      for command in ["pack log.txt", "fix log.spots"] {
-        write_file("out", contents)
-        run = run_command("{command} -o out")
-        if contents.is_empty() or contents.starts_with("SKIMSPT1") {
-          expect run.exit_code == 0 and bytes_of("out") == bytes_of("log.spots")
-        } else {
-          expect run == not_a_spot_file() and bytes_of("out") == contents
-        }
-      }
     }
   })
 }
