@@ -1,7 +1,10 @@
-// These tests run the real main on a simulated machine.
-import server/scenarios { CommandResult, run_command, write_file }
-import ./logs { LineEnd, contest, four_band_log, mixed_log, short_log, three_lists }
-import ./machine { bytes_of, expect_nothing_saved, refusal, with_log }
+// Tests of what each command does with good input. See also inputs.tests, known.tests and
+// output.tests.
+import server/scenarios { CommandResult, run_command }
+import ./logs { contest, four_band_log, mixed_log, short_log, three_lists }
+import ./machine { bytes_of, with_log }
+
+// pack and list
 
 test "list prints what was packed" with scenarios {
   with_log(short_log, () => {
@@ -34,113 +37,21 @@ test "list prints a line for each record, in the file's order" (records: List<Sa
   })
 }
 
-test "pack reads standard input, and skips comments and blank lines" with scenarios {
+test "list prints a spot as it was stored, and not as it was given" with scenarios {
+  given = "2026-11-28T15:03:10+01:00\t14025100  vp2e/w1abc 21.50 -0\r"
+    + "2016-12-31T23:59:60Z 7000000 G4X 2049 2051\r\n"
+  stdout = """
+    2026-11-28T14:03:10Z 14025100 VP2E/W1ABC 21.5 -0
+    2017-01-01T00:00:00Z 7000000 G4X 2048 2052
+
+    """
   with_log(short_log, () => {
-    expect run_command("pack - -o other", input: "# 20 metres\n \n{short_log}") == CommandResult {}
-    expect run_command("list other").stdout == short_log
+    expect run_command("pack - -o log.spots", input: given) == CommandResult {}
+    expect run_command("list log.spots") == CommandResult { stdout }
   })
 }
 
-test "a comment that ends in a lone CR doesn't hide the spots after it" with scenarios {
-  with_log(short_log, () => {
-    log = "# 20 metres\n{short_log}".replace("\n", "\r")
-    expect run_command("pack - -o other", input: log) == CommandResult {}
-    expect run_command("list other").stdout == short_log
-  })
-}
-
-type LineKind = spot | comment | commented_spot | blank | empty
-
-test "every spot is packed and every line is counted, however the lines end" (
-  layout: List<(LineKind, LineEnd)>,
-) with scenarios {
-  var log = "", listed = "", line_count = 0
-  for at, (kind, end) in layout {
-    spot = "2026-11-28T14:00:00Z {7_000_000 + at} K1ABC 20 0"
-    line = match kind {
-      :spot => spot
-      :comment => " # 40 metres"
-      :commented_spot => "#{spot}"
-      :blank => " \t"
-      :empty => ""
-    }
-
-    // An LF straight after a CR is part of the same line end.
-    if not (log.ends_with("\r") and kind is :empty and end is :lf) { line_count += 1 }
-    log.add("{line}{end.characters}")
-    if kind is :spot { listed.add("{spot}\n") }
-  }
-
-  with_log(short_log, () => {
-    for text in [log[..], log.trim_end()] {
-      if listed.is_empty() {
-        write_file("quiet.txt", text)
-        for input in ["quiet.txt", "-"] {
-          expect_nothing_saved("pack {input}", refusal(1, "the input has no spots"), text)
-        }
-      } else {
-        expect run_command("pack - -o other", input: text) == CommandResult {}
-        expect run_command("list other") == CommandResult { stdout: listed }
-      }
-    }
-
-    expect run_command("pack - -o other", input: "{log}2026-11-28T14:00:05Z 7.1 K1A 4 0")
-      == refusal(1, "line {line_count + 1}: expected a frequency in whole hertz")
-  })
-}
-
-test "a bad line is named, and the old file is kept" with scenarios {
-  with_log(short_log, () => {
-    expect run_command(
-      "pack - -o log.spots",
-      input: "{short_log}\n2026-11-28T14:00:05Z 7.1 K1A 4 0",
-    ) == refusal(1, "line 4: expected a frequency in whole hertz")
-    expect run_command("list log.spots").stdout == short_log
-  })
-}
-
-test "text with no spots is refused, and the old file is kept" with scenarios {
-  log = each("", "# 20 metres\r\n \t\n\n#2026-11-28T14:00:02Z 14025100 K1ABC 24 -0.3\n")
-  with_log(short_log, () => {
-    expect run_command("pack - -o log.spots", input: log) == refusal(1, "the input has no spots")
-    expect run_command("list log.spots") == CommandResult { stdout: short_log }
-  })
-}
-
-test "text with no spots makes no file" with scenarios {
-  with_log(short_log, () => {
-    write_file("quiet.txt", "# nothing heard\n")
-    expect run_command("pack quiet.txt -o new.spots") == refusal(1, "the input has no spots")
-    expect run_command("list new.spots") == refusal(2, "\"new.spots\": no such file or folder")
-  })
-}
-
-test "a spot file with a count of zero still opens" with scenarios {
-  file = "SKIMSPT1\0\0\0\0\0\0\0\0"
-  with_log(short_log, () => {
-    expect run_command("list -", input: file) == CommandResult {}
-    expect run_command("find -", input: file)
-      == CommandResult { stderr: "0 suspected busts in 0 spots\n" }
-  })
-}
-
-test "a file that's missing, damaged or of another kind is refused" with scenarios {
-  with_log(short_log, () => {
-    write_file("short", "SKIMSPT1\u{2}\0\0\0\0\0\0\0K1ABC")
-    expect run_command("list nothing") == refusal(2, "\"nothing\": no such file or folder")
-    expect run_command("list log.txt") == refusal(1, "can't use this file: it isn't a spot file")
-    expect run_command("list short") == refusal(
-      1,
-      "can't use this file: its header counts 2 spots of 32 bytes, but 5 bytes follow",
-    )
-  })
-}
-
-fn flagged_calls(options: Str) -> List<Text> {
-  run = run_command("find log.spots {options}")
-  expect run.exit_code == 0
-  run.stdout.lines()[1..].map(row => Text(row.words().list()[3]))
-}
+// find
 
 test "find prints each bust with the likely call and both counts" with scenarios {
   stdout = """
@@ -162,41 +73,40 @@ test "find prints only a summary if there are no busts" with scenarios {
   })
 }
 
-test "a file that's cut between records, or ends in a bad one, prints no spots" with scenarios {
-  command = each("find", "list")
-  with_log(contest, () => {
-    var file = bytes_of("log.spots")
-    last_record = file.size - 32
-    expect run_command("{command} -", input: file[..last_record]) == refusal(
-      1,
-      "can't use this file: its header counts 12 spots of 32 bytes, but 352 bytes follow",
-    )
+// K1ABC is heard at two corners of K1ABD's default window, and K1ACB is two edits from both. DL5X
+// is one edit from two calls that are heard equally often, and DL5AY from just one of them.
+fn edge_log() -> Text {
+  "2026-11-28T13:50:00Z 6999500 K1ABC 20 0\n"
+    + "2026-11-28T14:00:00Z 7000000 K1ABC 21 0\n".repeat(3)
+    + "2026-11-28T14:10:00Z 7000500 K1ABC 22 0\n"
+    + "2026-11-28T14:00:00Z 7000000 K1ABD 4 0\n"
+    + "2026-11-28T14:00:00Z 7000000 K1ACB 5 0\n"
+    + "2026-11-28T14:03:00Z 21030000 DL5X 3 0\n"
+    + "2026-11-28T14:03:00Z 21030000 DL5AY 6.5 0\n"
+    + "2026-11-28T14:03:00Z 21030000 DL5XY 20 0\n".repeat(5)
+    + "2026-11-28T14:03:00Z 21030000 DL5XZ 17 0\n".repeat(5)
+}
 
-    file[last_record] = '?'
-    expect run_command("{command} -", input: file)
-      == refusal(1, "can't use this file: spot 12 doesn't have a valid callsign")
+test "find counts the window's corners, and sorts the busts of one place by call" with scenarios {
+  stdout = """
+    TIME                     HERTZ  SIGNAL  CALL   HEARD  LIKELY  HEARD
+    2026-11-28T14:00:00Z   7000000       4  K1ABD      1  K1ABC       5
+    2026-11-28T14:03:00Z  21030000     6.5  DL5AY      1  DL5XY       5
+    2026-11-28T14:03:00Z  21030000       3  DL5X       1  DL5XY       5
+
+    """
+  with_log(edge_log(), () => {
+    expect run_command("find log.spots")
+      == CommandResult { stdout, stderr: "3 suspected busts in 19 spots\n" }
   })
 }
 
-test "another program's NaNs and infinities are shown, and change no bust" with scenarios {
-  stdout = """
-    TIME                     HERTZ  SIGNAL  CALL    HEARD  LIKELY  HEARD
-    2026-11-28T14:00:05Z  14025200     NaN  K1ABD       1  K1ABC       6
-    2026-11-28T14:01:44Z  14025100     NaN  EK1ABC      1  K1ABC       6
+// The windows and the ratio
 
-    """
-  with_log(contest, () => {
-    var file = bytes_of("log.spots")
-    for record in 16..file.size by 32 {
-      file.store_le16(record + 28, 0x7e01)
-      file.store_le16(record + 30, 0x7c00)
-    }
-
-    expect run_command("find -", input: file)
-      == CommandResult { stdout, stderr: "2 suspected busts in 12 spots\n" }
-    expect run_command("list -", input: file).stdout.lines()[0]
-      == "2026-11-28T14:00:02Z 14025100 K1ABC NaN Infinity"
-  })
+fn flagged_calls(options: Str) -> List<Text> {
+  run = run_command("find log.spots {options}")
+  expect run.exit_code == 0
+  run.stdout.lines()[1..].map(row => Text(row.words().list()[3]))
 }
 
 test "each of find's options changes what's flagged" with scenarios {
@@ -264,6 +174,8 @@ test "a window below zero or a ratio of 1 or less is refused" with scenarios {
   })
 }
 
+// fix
+
 test "fix corrects the busts that have no tie or chain, and says which" with scenarios {
   stdout = """
     TIME                     HERTZ  SIGNAL  CALL   HEARD  LIKELY  HEARD  ACTION
@@ -279,6 +191,60 @@ test "fix corrects the busts that have no tie or chain, and says which" with sce
       == CommandResult { stdout, stderr: "fixed 2 of 4 suspected busts in 13 spots\n" }
     expect run_command("list b.spots").stdout == mixed_log.replace("K1ABD 4", "K1ABC 4")
     expect run_command("list log.spots").stdout == mixed_log
+  })
+}
+
+test "fix doesn't write a call that it's removing" with scenarios {
+  log = "2026-11-28T14:00:00Z 7000000 K1ABE 4 0\n"
+    + "2026-11-28T14:00:00Z 7000400 K1ABD 9 0\n".repeat(5)
+    + "2026-11-28T14:00:00Z 7000800 K1ABC 20 0\n".repeat(25)
+  with_log(log, () => {
+    run = run_command("fix log.spots -o b.spots")
+    expect run.stdout.lines()[1]
+      == "2026-11-28T14:00:00Z  7000000       4  K1ABE      1  K1ABD       5  chain"
+    expect run_command("list b.spots").stdout == log.replace("K1ABD", "K1ABC")
+  })
+}
+
+test "one unflagged spot of the suggested call is enough for a correction" with scenarios {
+  stdout = """
+    TIME                     HERTZ  SIGNAL  CALL   HEARD  LIKELY  HEARD  ACTION
+    2026-11-28T14:00:20Z  21030000       3  DL5XA      1  DL5XB       2  chain
+    2026-11-28T14:00:21Z  21030400       7  DL5XB      2  DL5XC       4  fixed
+    2026-11-28T14:00:22Z  21030400       8  DL5XB      2  DL5XC       4  fixed
+    2026-11-28T14:00:30Z  28020000       5  OK1RA      1  OK1RB       2  fixed
+    2026-11-28T14:00:32Z  28020300       9  OK1RB      2  OK1RC       4  fixed
+
+    """
+  with_log(four_band_log, three_lists(), () => {
+    expect run_command("fix log.spots -r 2 -k mine -k master -o b.spots")
+      == CommandResult { stdout, stderr: "fixed 4 of 5 suspected busts in 20 spots\n" }
+    expect run_command("list b.spots").stdout
+      == four_band_log
+        .replace("DL5XB", "DL5XC")
+        .replace("OK1RB 9", "OK1RC 9")
+        .replace("OK1RA", "OK1RB")
+  })
+}
+
+test "a second fix can settle a tie by the first one's corrections" with scenarios {
+  first = """
+    TIME                     HERTZ  SIGNAL  CALL   HEARD  LIKELY  HEARD  ACTION
+    2026-11-28T14:03:00Z  21030000     6.5  DL5AY      1  DL5XY       5  fixed
+    2026-11-28T14:03:00Z  21030000       3  DL5X       1  DL5XY       5  tie
+
+    """
+  second = """
+    TIME                     HERTZ  SIGNAL  CALL   HEARD  LIKELY  HEARD  ACTION
+    2026-11-28T14:00:00Z   7000000       4  K1ABD      1  K1ABC       5  fixed
+    2026-11-28T14:03:00Z  21030000       3  DL5X       1  DL5XY       6  fixed
+
+    """
+  with_log(edge_log(), () => {
+    expect run_command("fix log.spots --hertz 499 -o b.spots")
+      == CommandResult { stdout: first, stderr: "fixed 1 of 2 suspected busts in 19 spots\n" }
+    expect run_command("fix b.spots -o /dev/null")
+      == CommandResult { stdout: second, stderr: "fixed 2 of 2 suspected busts in 19 spots\n" }
   })
 }
 
@@ -341,125 +307,5 @@ test "fix changes the calls that it reports as fixed, and no other byte" (
     }
 
     expect run.exit_code == 0 and bytes_of("b.spots") == expected
-  })
-}
-
-test "fix writes nothing if its spot file is damaged, empty or missing" with scenarios {
-  with_log(mixed_log, () => {
-    var file = bytes_of("log.spots")
-    file[file.size - 32] = '?'
-    expect_nothing_saved(
-      "fix - -r 2",
-      refusal(1, "can't use this file: spot 13 doesn't have a valid callsign"),
-      file,
-    )
-    expect_nothing_saved("fix -", refusal(1, "the input has no spots"), "SKIMSPT1\0\0\0\0\0\0\0\0")
-    expect_nothing_saved("fix nothing", refusal(2, "\"nothing\": no such file or folder"))
-  })
-}
-
-test "fix doesn't write a call that it's removing" with scenarios {
-  log = "2026-11-28T14:00:00Z 7000000 K1ABE 4 0\n"
-    + "2026-11-28T14:00:00Z 7000400 K1ABD 9 0\n".repeat(5)
-    + "2026-11-28T14:00:00Z 7000800 K1ABC 20 0\n".repeat(25)
-  with_log(log, () => {
-    run = run_command("fix log.spots -o b.spots")
-    expect run.stdout.lines()[1]
-      == "2026-11-28T14:00:00Z  7000000       4  K1ABE      1  K1ABD       5  chain"
-    expect run_command("list b.spots").stdout == log.replace("K1ABD", "K1ABC")
-  })
-}
-
-test "one unflagged spot of the suggested call is enough for a correction" with scenarios {
-  stdout = """
-    TIME                     HERTZ  SIGNAL  CALL   HEARD  LIKELY  HEARD  ACTION
-    2026-11-28T14:00:20Z  21030000       3  DL5XA      1  DL5XB       2  chain
-    2026-11-28T14:00:21Z  21030400       7  DL5XB      2  DL5XC       4  fixed
-    2026-11-28T14:00:22Z  21030400       8  DL5XB      2  DL5XC       4  fixed
-    2026-11-28T14:00:30Z  28020000       5  OK1RA      1  OK1RB       2  fixed
-    2026-11-28T14:00:32Z  28020300       9  OK1RB      2  OK1RC       4  fixed
-
-    """
-  with_log(four_band_log, three_lists(), () => {
-    expect run_command("fix log.spots -r 2 -k mine -k master -o b.spots")
-      == CommandResult { stdout, stderr: "fixed 4 of 5 suspected busts in 20 spots\n" }
-    expect run_command("list b.spots").stdout
-      == four_band_log
-        .replace("DL5XB", "DL5XC")
-        .replace("OK1RB 9", "OK1RC 9")
-        .replace("OK1RA", "OK1RB")
-  })
-}
-
-// K1ABC is heard at two corners of K1ABD's default window, and K1ACB is two edits from both. DL5X
-// is one edit from two calls that are heard equally often, and DL5AY from just one of them.
-fn edge_log() -> Text {
-  "2026-11-28T13:50:00Z 6999500 K1ABC 20 0\n"
-    + "2026-11-28T14:00:00Z 7000000 K1ABC 21 0\n".repeat(3)
-    + "2026-11-28T14:10:00Z 7000500 K1ABC 22 0\n"
-    + "2026-11-28T14:00:00Z 7000000 K1ABD 4 0\n"
-    + "2026-11-28T14:00:00Z 7000000 K1ACB 5 0\n"
-    + "2026-11-28T14:03:00Z 21030000 DL5X 3 0\n"
-    + "2026-11-28T14:03:00Z 21030000 DL5AY 6.5 0\n"
-    + "2026-11-28T14:03:00Z 21030000 DL5XY 20 0\n".repeat(5)
-    + "2026-11-28T14:03:00Z 21030000 DL5XZ 17 0\n".repeat(5)
-}
-
-test "find counts the window's corners, and sorts the busts of one place by call" with scenarios {
-  stdout = """
-    TIME                     HERTZ  SIGNAL  CALL   HEARD  LIKELY  HEARD
-    2026-11-28T14:00:00Z   7000000       4  K1ABD      1  K1ABC       5
-    2026-11-28T14:03:00Z  21030000     6.5  DL5AY      1  DL5XY       5
-    2026-11-28T14:03:00Z  21030000       3  DL5X       1  DL5XY       5
-
-    """
-  with_log(edge_log(), () => {
-    expect run_command("find log.spots")
-      == CommandResult { stdout, stderr: "3 suspected busts in 19 spots\n" }
-  })
-}
-
-test "a second fix can settle a tie by the first one's corrections" with scenarios {
-  first = """
-    TIME                     HERTZ  SIGNAL  CALL   HEARD  LIKELY  HEARD  ACTION
-    2026-11-28T14:03:00Z  21030000     6.5  DL5AY      1  DL5XY       5  fixed
-    2026-11-28T14:03:00Z  21030000       3  DL5X       1  DL5XY       5  tie
-
-    """
-  second = """
-    TIME                     HERTZ  SIGNAL  CALL   HEARD  LIKELY  HEARD  ACTION
-    2026-11-28T14:00:00Z   7000000       4  K1ABD      1  K1ABC       5  fixed
-    2026-11-28T14:03:00Z  21030000       3  DL5X       1  DL5XY       6  fixed
-
-    """
-  with_log(edge_log(), () => {
-    expect run_command("fix log.spots --hertz 499 -o b.spots")
-      == CommandResult { stdout: first, stderr: "fixed 1 of 2 suspected busts in 19 spots\n" }
-    expect run_command("fix b.spots -o /dev/null")
-      == CommandResult { stdout: second, stderr: "fixed 2 of 2 suspected busts in 19 spots\n" }
-  })
-}
-
-test "list prints a spot as it was stored, and not as it was given" with scenarios {
-  given = "2026-11-28T15:03:10+01:00\t14025100  vp2e/w1abc 21.50 -0\r"
-    + "2016-12-31T23:59:60Z 7000000 G4X 2049 2051\r\n"
-  stdout = """
-    2026-11-28T14:03:10Z 14025100 VP2E/W1ABC 21.5 -0
-    2017-01-01T00:00:00Z 7000000 G4X 2048 2052
-
-    """
-  with_log(short_log, () => {
-    expect run_command("pack - -o log.spots", input: given) == CommandResult {}
-    expect run_command("list log.spots") == CommandResult { stdout }
-  })
-}
-
-test "a file with fewer whole records than its header counts is refused" with scenarios {
-  file = "SKIMSPT1\u{2}\0\0\0\0\0\0\0" + "K1ABC".pad_end(32, '\0')
-  with_log(short_log, () => {
-    expect run_command("find -", input: file) == refusal(
-      1,
-      "can't use this file: its header counts 2 spots of 32 bytes, but 32 bytes follow",
-    )
   })
 }
