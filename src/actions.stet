@@ -38,6 +38,7 @@ pub spec fn is_all_suspect(bust: Bust, spots: [Spot], settings: Settings) -> Boo
   }
 }
 
+// README.md's table of actions.
 pub spec fn action_due(bust: Bust, spots: [Spot], settings: Settings) -> Action {
   if is_tie(bust, spots, settings) { return :tie }
   if settings.known.has(bust.likely_call) { return :fixed }
@@ -90,8 +91,8 @@ pub proof fn a_list_only_favours_its_own_calls(spots: List<Spot>, settings: Sett
   }
 }
 
-// No window holds more than `limit` of the station's spots, which rules out most of a busy call's
-// rivals without a count.
+// The id is the rival's position among the stations. No window holds more than `limit` of its
+// spots, which rules out most of a busy call's rivals without a count.
 data Rival { id: Size, limit: Size }
 
 // Looks up each flagged or suggested call just once, since a busy one may be in most of the busts.

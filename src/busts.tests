@@ -174,7 +174,7 @@ fn spots_near(centre: Spot, spots: [Spot], hertz: Int, seconds: Int) -> List<Spo
   )
 }
 
-// Follows the spec's words, and uses none of the program's code.
+// Follows SPEC.md, and README.md for known calls. It uses none of the program's code.
 fn model(spots: [Spot], hertz: Int, seconds: Int, hundredths: Int, known: [Text]) -> List<Bust> {
   all_calls = Set.of(spots.map(spot => spot.call)).keys().sorted_by(call => "{call}")
   var busts = List<Bust>()
@@ -208,7 +208,7 @@ fn model(spots: [Spot], hertz: Int, seconds: Int, hundredths: Int, known: [Text]
   busts
 }
 
-// Follows the ticket's words for `fix`, given the spots in the window around the bust.
+// Follows README.md's table of actions, given the spots in the window around the bust.
 fn model_action(
   bust: Bust,
   busts: [Bust],
@@ -250,7 +250,7 @@ test "matches a plain model" (
   busy: Small?,
 ) {
   // A call that's busy somewhere else makes its rivals rare, which are searched in another way.
-  crowd = if busy is some(at) { repeated(48, sample_calls[at], 50, 50) } else { [] }
+  crowd = if busy is some(at) { repeated(6 * rarity, sample_calls[at], 50, 50) } else { [] }
   spots = crowd + bursts.flat_map(
     burst => repeated(
       burst.repeats + 1,

@@ -34,6 +34,7 @@ pub fn check_stdin(file: cli.FileOrDash, lists: [cli.FileOrDash]) {
   if dashes > 1 { fail StdinClash.two_lists }
 }
 
+// Reads a spot file.
 pub fn read_spots(file: cli.FileOrDash) -> List<Spot> {
   claim if succeeds {
     any io.Reader.read_all(_) returned contents { spot_file.is_file_of(contents, result) }
@@ -42,6 +43,7 @@ pub fn read_spots(file: cli.FileOrDash) -> List<Spot> {
   spot_file.decode(io.reader_or_stdin(file.path()).read_all())
 }
 
+// Reads text that has a spot on each line.
 pub fn read_text_spots(file: cli.FileOrDash) -> List<Spot> {
   var spots = List<Spot>()
   each_entry(file, (line_number, line) => {
