@@ -23,7 +23,6 @@ None.
 - Each spot is judged in the windows around itself, and gets its own line. So a call can be a bust on one band and a real station on another.
 - Two swapped characters are two edits.
 - A window's edges are inside it, and a spot counts as one hearing of its own call.
-- Identical records each count, since several receivers may report one call in the same second.
 - A suggested call that isn't known may itself be flagged in favour of a third.
 - A flagged spot of the suggested call counts toward a `chain` whatever its own action, even if it's left as a `tie` or a `chain`.
 - A known call's spots still count, so it can tie with another call or make a chain.
@@ -36,6 +35,6 @@ None.
 
 ### Output
 - With no busts, standard output is empty. The summary always goes to standard error.
-- An output that's an input is refused as that, ahead of any other fault in it. One that has bytes but can't be read is refused too, since it may not be a spot file.
+- An output that has bytes but can't be read is refused, since it may not be a spot file.
 - The output may be a pipe or a device. After `> /dev/null`, `fix -o /dev/stdout` is a dry run.
 - If `fix` can't print its table, the exit code isn't 0, but the output is already the new one.

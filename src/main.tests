@@ -101,6 +101,16 @@ test "find counts the window's corners, and sorts the busts of one place by call
   })
 }
 
+test "joining logs that overlap can make a bust" with scenarios {
+  both_have = "2026-11-28T14:00:00Z 7000000 K1ABC 20 0\n".repeat(3)
+  first = "2026-11-28T14:00:00Z 7000000 K1ABD 4 0\n" + both_have
+  (log, stderr) = each(
+    (first, "0 suspected busts in 4 spots\n"),
+    (first + both_have, "1 suspected bust in 7 spots\n"),
+  )
+  with_log(log, () => { expect run_command("find log.spots").stderr == stderr })
+}
+
 // The windows and the ratio
 
 fn flagged_calls(options: Str) -> List<Text> {
@@ -175,6 +185,20 @@ test "a window below zero or a ratio of 1 or less is refused" with scenarios {
 }
 
 // fix
+
+test "README.md's example corrects one bust, and spares a known call" with scenarios {
+  stdout = """
+    TIME                     HERTZ  SIGNAL  CALL    HEARD  LIKELY  HEARD  ACTION
+    2026-11-28T14:01:44Z  14025100     6.5  EK1ABC      1  K1ABC       6  fixed
+
+    """
+  with_log(contest, [("known.txt", "K1ABD\n")], () => {
+    expect run_command("fix log.spots --known known.txt -o fixed.spots")
+      == CommandResult { stdout, stderr: "fixed 1 of 1 suspected bust in 12 spots\n" }
+    expect run_command("list fixed.spots").stdout
+      == run_command("list log.spots").stdout.replace("EK1ABC", "K1ABC")
+  })
+}
 
 test "fix corrects the busts that have no tie or chain, and says which" with scenarios {
   stdout = """
