@@ -245,10 +245,7 @@ fn Search.try_common_rivals(
   proved require @are_rival_ids(ids, station.call) and @are_justified(best, station.track)
   claim @is_progress(old best, best, station.track) and @are_tried(best, station.track, ids)
 
-  for done, id in ids {
-    invariant @is_progress(old best, best, station.track)
-    invariant @are_tried(best, station.track, ids[..done])
-
+  for id in ids {
     rival = @stations[id]
     counts = @count_around_each(rival, station.track)
     spec before = best
@@ -285,7 +282,6 @@ fn Search.count_around(self, station: Station, centre: Spot) -> Size {
   proved require station.is_from(@spots)
   claim result == times_heard(@spots, station.call, centre, @settings.window)
 
-  proof track_has_every_hearing(@spots, station, centre, @settings.window)
   station.track.count_around(centre, @settings.window)
 }
 

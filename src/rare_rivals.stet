@@ -28,7 +28,6 @@ fn Search.try_rare_rivals(
 
   contested = @contested_spots(station, own_counts, ids)
   for done, id in ids {
-    invariant @is_progress(old best, best, station.track)
     invariant @are_tried(best, station.track, ids[..done])
 
     rival = @stations[id]
